@@ -1,0 +1,185 @@
+// Keeps a store's pages in its folder, and changes any number of them all or nothing.
+//
+// Changed pages stay in memory until `commit`, which saves them as the file `journal`, writes them
+// in place in the file `pages`, and then removes the journal. Saving the journal is what commits
+// them. If `open` finds one, it takes those pages as changed again, so reading a store never writes
+// to it, and the next commit finishes the interrupted one.
+import crc
+import io
+import ./page { Damaged, Header, Node, Number, Page, page_size }
+
+const max_cached_pages = 4096
+
+pub type Pager {
+  folder: Path,
+  file: io.File,
+  // The pages below this number were synced to the file by a commit that finished.
+  settled_count: Number,
+  changed: Map<Number, Page>,
+  cached: Map<Number, Page> = Map(),
+}
+
+// Makes a store whose pages 1 to `root_count` are empty leaves. It fails if there's one already.
+pub fn create(folder: Path, root_count: Size) {
+  var bytes = page.encode(0, :header(Header { page_count: root_count + 1, first_free: 0 }))
+  for number in 1..=root_count { bytes.append(page.encode(number, :node(Node.new(0, [])))) }
+  io.make_folders(folder)
+  io.save_new("{folder}/pages", bytes)
+}
+
+// Waits for its turn, and has the store to itself until the Pager is dropped.
+pub fn open(folder: Path) -> Pager {
+  file = io.open_to_write("{folder}/pages", create: false)
+
+  // Whoever is next holds the folder's lock while it waits. Without that, a collector that reopens
+  // the store right after each step would never let an edit in.
+  _next_in_line = io.lock("{folder}/")
+  file.lock()
+
+  journal = io.read("{folder}/journal") catch io.Error { reason: :missing, .. } {
+    settled_count = file.size() / page_size
+    return Pager { folder, file, settled_count, changed: Map() }
+  }
+
+  (settled_count, changed) = decode_journal(journal)
+  Pager { folder, file, settled_count, changed }
+}
+
+// A journal has the settled count, then each page's number and bytes, and last a checksum.
+const record_size = 8 + page_size
+
+fn encode_journal(settled_count: Number, pages: Map<Number, Page>) -> List<u8> {
+  var bytes = List<u8>()
+  bytes.put_le64(u64(settled_count))
+  for number in pages.keys().sorted() {
+    bytes.put_le64(u64(number))
+    bytes.append(page.encode(number, pages[number]))
+  }
+
+  bytes.put_le32(crc.crc32c(0, bytes))
+  bytes
+}
+
+fn for_each_record<E>(journal: [u8], visit: fn(Number, [u8]) fails E | Damaged) {
+  for record in journal[8..journal.size - 4].chunks(record_size) {
+    visit(number_in(record), record[8..])
+  }
+}
+
+fn number_in(bytes: [u8]) -> Number {
+  Number.of(bytes.load_le64(0)) else fail Damaged { what: "the journal has a bad page number" }
+}
+
+fn decode_journal(journal: [u8]) -> (Number, Map<Number, Page>) {
+  end = journal.size - 4
+  if end % record_size != 8 or journal.le32(end) != crc.crc32c(0, journal[..end]) {
+    fail Damaged { what: "the journal doesn't match its checksum" }
+  }
+
+  var pages = Map<Number, Page>()
+  for_each_record(journal, (number, bytes) => pages[number] = page.decode(number, bytes))
+  (number_in(journal), pages)
+}
+
+// Makes every change durable. If it fails, the next `open` finds all of them or none.
+pub fn Pager.commit(take self) {
+  // No page is overwritten until the journal is safe, and the journal stays until the pages are.
+  claim before io.File.write_at(_, _, _) { io.save returned _ }
+  claim before io.remove(_, _) { io.File.sync returned _ }
+
+  if @changed.is_empty() { return }
+
+  // A journal that `open` found is saved again too, since its writer may have died before the sync.
+  journal = encode_journal(@settled_count, @changed)
+  io.save("{@folder}/journal", journal)
+
+  // After a failed sync, blocks that were new to the file can't be trusted even if they're written
+  // again. The journal has all such pages, so they're cut off first.
+  if @file.size() > @settled_count * page_size { @file.resize(@settled_count * page_size) }
+  for_each_record(journal, (number, bytes) => @file.write_at(number * page_size, bytes))
+  @file.sync()
+
+  // If a power cut brings this journal back, it only repeats what the file has.
+  io.remove("{@folder}/journal", durable: false)
+}
+
+fn Pager.load(self, number: Number) -> Page {
+  bytes = if number < @settled_count {
+    @file.read_exact(number * page_size, page_size)
+  } else {
+    none
+  }
+
+  page.decode(number, bytes else fail Damaged { what: "page {number} is missing" })
+}
+
+// Only for reading, since a change to a cached page would never be saved.
+fn Pager.page(edit self, number: Number) -> edit Page fails Damaged | io.Error {
+  if @changed.position(number) is some(at) { return @changed.value_at(at) }
+  if @cached.position(number) is some(at) { return @cached.value_at(at) }
+  if @cached.size >= max_cached_pages { @cached.clear() }
+  @cached[number] = @load(number)
+  @cached[number]
+}
+
+fn Pager.page_to_change(edit self, number: Number) -> edit Page fails Damaged | io.Error {
+  if not @changed.has(number) {
+    @changed[number] = @cached.swap_remove(number) else @load(number)
+  }
+
+  @changed[number]
+}
+
+fn wrong_kind(number: Number) -> Damaged { Damaged { what: "page {number} is of the wrong kind" } }
+
+pub fn Pager.read_node<T: Owned>(edit self, number: Number, reader: fn(Node) -> T) -> T {
+  :node(node) = @page(number) else fail wrong_kind(number)
+  reader(node)
+}
+
+// Returns a copy. `read_node` doesn't make one.
+pub fn Pager.node(edit self, number: Number) -> Node { @read_node(number, node => copy node) }
+
+pub fn Pager.node_to_change(edit self, number: Number) -> edit Node fails Damaged | io.Error {
+  if edit @page_to_change(number) is :node(node) { return node }
+  fail wrong_kind(number)
+}
+
+pub fn Pager.header(edit self) -> Header {
+  :header(header) = @page(0) else fail wrong_kind(0)
+  header
+}
+
+pub fn Pager.next_free(edit self, number: Number) -> Number {
+  :free(next) = @page(number) else fail wrong_kind(number)
+  next
+}
+
+fn Pager.put(edit self, number: Number, take contents: Page) {
+  @cached.swap_remove(number)
+  @changed[number] = contents
+}
+
+// Puts the node in a free page. The file only grows if there's none.
+pub fn Pager.allocate(edit self, take node: Node) -> Number {
+  var header = @header(), number = header.first_free
+  if number == 0 {
+    number = header.page_count
+    header.page_count += 1
+  } else {
+    header.first_free = @next_free(number)
+  }
+
+  @put(0, :header(header))
+  @put(number, :node(node))
+  number
+}
+
+// Frees a node's page, and returns the node.
+pub fn Pager.release(edit self, number: Number) -> Node {
+  node = @node(number)
+  header = @header()
+  @put(number, :free(header.first_free))
+  @put(0, :header(Header { ..header, first_free: number }))
+  node
+}
