@@ -1,0 +1,164 @@
+// The store's tables. Each is a B+ tree whose keys are pairs of numbers.
+import crc
+import ./graph { Graph, Id, Kind, Object, Work }
+import ./page { Damaged, Key, Number, max_value_size }
+import ./pager { Pager }
+import ./tree
+
+table Table | root: Number {
+  objects   | 1  // (id, piece) has a piece of the object's kind and name
+  names     | 2  // (the name's hash, id)
+  links     | 3  // (from, to)
+  backlinks | 4  // (to, from)
+  marks     | 5  // (id / marks_per_entry, 0) has a bit for each of those ids
+  work      | 6  // (id, next target)
+}
+
+const marks_per_entry = 512
+
+pub type Tables { pager: Pager }
+
+pub fn create(folder: Path) { pager.create(folder, Table.all.size) }
+pub fn open(folder: Path) -> Tables { Tables { pager: pager.open(folder) } }
+pub fn Tables.commit(take self) { (take @pager).commit() }
+
+fn Tables.add_key(edit self, table: Table, key: Key) { tree.put(edit @pager, table.root, key, []) }
+
+fn Tables.remove_key(edit self, table: Table, key: Key) {
+  tree.remove(edit @pager, table.root, key)
+}
+
+fn Tables.first_key(edit self, table: Table, least: Key) -> Key? {
+  tree.first_key(edit @pager, table.root, least)
+}
+
+// A row is the keys that have the same first number. Returns the least second number in one.
+fn Tables.first_in_row(edit self, table: Table, row: Size, least: Size) -> Size? {
+  key = try @first_key(table, (row, least))
+  if key.0 == row { key.1 } else { none }
+}
+
+fn Tables.row(edit self, table: Table, row: Size) -> List<Size> {
+  var found = List<Size>(), least: Size = 0
+  while @first_in_row(table, row, least) is some(number) {
+    found.push(number)
+    least = number + 1
+  }
+
+  found
+}
+
+fn Tables.clear_row(edit self, table: Table, row: Size) {
+  for number in @row(table, row) { @remove_key(table, (row, number)) }
+}
+
+// Bytes of any length are kept as a row of numbered pieces.
+fn Tables.write_pieces(edit self, table: Table, row: Size, bytes: [u8]) {
+  @clear_row(table, row)
+  for number, piece in bytes.chunks(max_value_size).list() {
+    tree.put(edit @pager, table.root, (row, number), piece)
+  }
+}
+
+fn Tables.read_pieces(edit self, table: Table, row: Size) -> List<u8> {
+  var bytes = List<u8>(), number: Size = 0
+  while tree.get(edit @pager, table.root, (row, number)) is some(piece) {
+    bytes.extend(piece)
+    number += 1
+  }
+
+  bytes
+}
+
+fn name_hash(name: Str) -> Size { crc.crc32c(0, name) }
+
+fn parse_object(bytes: [u8]) -> Object? {
+  Object { kind: try Kind.all.get(try bytes.first()), name: try bytes[1..].utf8() }
+}
+
+pub fn Tables.object(edit self, id: Id) -> Object {
+  parse_object(@read_pieces(:objects, id)) else fail Damaged { what: "object {id} can't be read" }
+}
+
+pub fn Tables.find(edit self, name: Str) -> Id? {
+  for id in @row(:names, name_hash(name)) {
+    if @object(id).name == name { return id }
+  }
+
+  none
+}
+
+pub fn Tables.targets(edit self, id: Id) -> List<Id> { @row(:links, id) }
+pub fn Tables.sources(edit self, id: Id) -> List<Id> { @row(:backlinks, id) }
+
+fn mark_key(id: Id) -> Key { (id / marks_per_entry, 0) }
+
+// An entry with no marks is left out of the table.
+fn Tables.mark_bits(edit self, id: Id) -> List<u8> {
+  bits = tree.get(edit @pager, Table.marks.root, mark_key(id))
+    else return List.filled(marks_per_entry / 8, u8(0))
+  if bits.size != marks_per_entry / 8 { fail Damaged { what: "object {id}'s mark can't be read" } }
+  bits
+}
+
+fn mark_byte(id: Id) -> Int { id % marks_per_entry / 8 }
+fn mark_mask(id: Id) -> u8 { u8(1) << (id % 8) }
+
+pub Tables is Graph {
+  fn first_object(edit self, least: Id) -> Id? { (try @first_key(:objects, (least, 0))).0 }
+
+  fn add_object(edit self, id: Id, object: Object) {
+    @write_pieces(:objects, id, concat([[u8(Int(object.kind))], object.name]))
+    @add_key(:names, (name_hash(object.name), id))
+  }
+
+  fn remove_object(edit self, id: Id) {
+    if @first_in_row(:objects, id, 0) is none { return }
+    @remove_key(:names, (name_hash(@object(id).name), id))
+    @clear_row(:objects, id)
+  }
+
+  fn first_target(edit self, from: Id, least: Id) -> Id? { @first_in_row(:links, from, least) }
+  fn first_source(edit self, to: Id, least: Id) -> Id? { @first_in_row(:backlinks, to, least) }
+  fn has_link(edit self, from: Id, to: Id) -> Bool { @first_in_row(:links, from, to) == to }
+
+  fn add_link(edit self, from: Id, to: Id) {
+    @add_key(:links, (from, to))
+    @add_key(:backlinks, (to, from))
+  }
+
+  fn remove_link(edit self, from: Id, to: Id) {
+    @remove_key(:links, (from, to))
+    @remove_key(:backlinks, (to, from))
+  }
+
+  fn is_marked(edit self, id: Id) -> Bool { (@mark_bits(id)[mark_byte(id)] & mark_mask(id)) != 0 }
+
+  fn mark(edit self, id: Id) {
+    var bits = @mark_bits(id)
+    bits[mark_byte(id)] |= mark_mask(id)
+    tree.put(edit @pager, Table.marks.root, mark_key(id), bits)
+  }
+
+  fn unmark(edit self, id: Id) {
+    var bits = @mark_bits(id)
+    bits[mark_byte(id)] &= ~mark_mask(id)
+    if bits.all(byte => byte == 0) {
+      @remove_key(:marks, mark_key(id))
+    } else {
+      tree.put(edit @pager, Table.marks.root, mark_key(id), bits)
+    }
+  }
+
+  fn first_work(edit self) -> Work? {
+    (id, next_target) = try @first_key(:work, (0, 0))
+    Work { id, next_target }
+  }
+
+  fn put_work(edit self, work: Work) {
+    @clear_row(:work, work.id)
+    @add_key(:work, (work.id, work.next_target))
+  }
+
+  fn remove_work(edit self, id: Id) { @clear_row(:work, id) }
+}

@@ -1,0 +1,87 @@
+import system { FakeDisk }
+import ./plain_graph { PlainGraph }
+
+with Fs, Disk, FileInfo, FileControl = FakeDisk.new()
+
+fn new_tables() -> Tables {
+  create("db")
+  open("db")
+}
+
+// These ids are on both sides of the edges of a byte and of an entry of marks.
+table Pick | id: Id {
+  a        | 0
+  b        | 7
+  c        | 8
+  d        | 511
+  e        | 512
+}
+
+type Change =
+  | add_object(Pick)
+  | remove_object(Pick)
+  | add_link(Pick, Pick)
+  | remove_link(Pick, Pick)
+  | mark(Pick)
+  | unmark(Pick)
+  | put_work(Pick, Pick)
+  | remove_work(Pick)
+
+// Makes the change, and then asks every question that a Graph answers.
+fn answers_after(change: Change) -> Text {
+  match change {
+    :add_object(pick) => Graph.add_object(pick.id, Object { kind: :style, name: pick.name })
+    :remove_object(pick) => Graph.remove_object(pick.id)
+    :add_link(from, to) => Graph.add_link(from.id, to.id)
+    :remove_link(from, to) => Graph.remove_link(from.id, to.id)
+    :mark(pick) => Graph.mark(pick.id)
+    :unmark(pick) => Graph.unmark(pick.id)
+    :put_work(pick, next) => Graph.put_work(Work { id: pick.id, next_target: next.id })
+    :remove_work(pick) => Graph.remove_work(pick.id)
+  }
+
+  var answers = "{[Graph.first_work()]}"
+  for a in Pick.all {
+    answers.add("{(Graph.first_object(a.id), Graph.is_marked(a.id))}")
+    for b in Pick.all {
+      answers.add("{(Graph.first_target(a.id, b.id), Graph.first_source(a.id, b.id))}")
+      answers.add("{Graph.has_link(a.id, b.id)}")
+    }
+  }
+
+  answers
+}
+
+test "the paged tables answer as the plain graph does" (changes: List<Change>) {
+  var tables = new_tables(), plain = PlainGraph {}
+  for change in changes {
+    paged_answers = with Graph = edit tables { answers_after(change) }
+    plain_answers = with Graph = edit plain { answers_after(change) }
+    expect paged_answers == plain_answers
+  }
+}
+
+test "a name of any length finds its object" {
+  object = Object { kind: :screen, name: "é".repeat(each(1, 499, 500, 9000)) + each("", "x") }
+  var tables = new_tables()
+  with Graph = edit tables { Graph.add_object(3, object) }
+  tables.commit()
+
+  tables = open("db")
+  expect tables.find(object.name) == 3 and tables.object(3) == object
+  expect tables.find("other") is none
+}
+
+test "names with the same hash are told apart" {
+  (first, second) = ("vrsvxkqp", "edknxurb")
+  expect name_hash(first) == name_hash(second)
+  var tables = new_tables()
+  with Graph = edit tables {
+    Graph.add_object(1, Object { kind: :style, name: first })
+    Graph.add_object(2, Object { kind: :style, name: second })
+  }
+
+  expect tables.find(first) == 1 and tables.find(second) == 2
+  with Graph = edit tables { Graph.remove_object(1) }
+  expect tables.find(first) is none and tables.find(second) == 2
+}
