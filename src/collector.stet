@@ -4,6 +4,7 @@
 // count as marked. An edit first marks both ends of its link, so it can neither hide an object
 // behind one that's been scanned nor cut the path that marking would have taken. An edit that names
 // garbage is refused, since a link to it couldn't be honored.
+import bytes { Bytes }
 import ./graph { Graph, Id, Object, Work, root }
 import ./routes
 
@@ -19,6 +20,8 @@ pub type Collector {
   pub readonly freed: Size = 0,        // by the latest collection, so far
   pub readonly total_freed: Size = 0,
 }
+
+pub Collector is Bytes { is_saved = true }
 
 // The running collection is going to free this object.
 pub data Doomed { id: Id }

@@ -12,6 +12,7 @@ table Table | root: Number {
   backlinks | 4  // (to, from)
   marks     | 5  // (id / marks_per_entry, 0) has a bit for each of those ids
   work      | 6  // (id, next target)
+  state     | 7  // (0, piece) has a piece of the collector's state
 }
 
 const marks_per_entry = 512
@@ -70,6 +71,10 @@ fn Tables.read_pieces(edit self, table: Table, row: Size) -> List<u8> {
   bytes
 }
 
+// The bytes are empty in a new store.
+pub fn Tables.state(edit self) -> List<u8> { @read_pieces(:state, 0) }
+pub fn Tables.set_state(edit self, bytes: [u8]) { @write_pieces(:state, 0, bytes) }
+
 fn name_hash(name: Str) -> Size { crc.crc32c(0, name) }
 
 fn parse_object(bytes: [u8]) -> Object? {
@@ -80,12 +85,30 @@ pub fn Tables.object(edit self, id: Id) -> Object {
   parse_object(@read_pieces(:objects, id)) else fail Damaged { what: "object {id} can't be read" }
 }
 
+fn Tables.write_object(edit self, id: Id, object: Object) {
+  @write_pieces(:objects, id, concat([[u8(Int(object.kind))], object.name]))
+}
+
+pub fn Tables.set_kind(edit self, id: Id, kind: Kind) {
+  @write_object(id, Object { ..@object(id), kind })
+}
+
 pub fn Tables.find(edit self, name: Str) -> Id? {
   for id in @row(:names, name_hash(name)) {
     if @object(id).name == name { return id }
   }
 
   none
+}
+
+pub fn Tables.ids(edit self) -> List<Id> {
+  var ids = List<Id>(), least: Id = 0
+  while @first_key(:objects, (least, 0)) is some((id, _)) {
+    ids.push(id)
+    least = id + 1
+  }
+
+  ids
 }
 
 pub fn Tables.targets(edit self, id: Id) -> List<Id> { @row(:links, id) }
@@ -108,7 +131,7 @@ pub Tables is Graph {
   fn first_object(edit self, least: Id) -> Id? { (try @first_key(:objects, (least, 0))).0 }
 
   fn add_object(edit self, id: Id, object: Object) {
-    @write_pieces(:objects, id, concat([[u8(Int(object.kind))], object.name]))
+    @write_object(id, object)
     @add_key(:names, (name_hash(object.name), id))
   }
 

@@ -1,0 +1,130 @@
+// A design file, in its user's terms: objects have names, and edits can be refused.
+import bytes
+import shlex
+import ./collector { Collector, Doomed }
+import ./graph { Graph, Id, Kind, Object, root }
+import ./page { Damaged }
+import ./tables { Tables }
+
+pub type Store { tables: Tables, pub readonly collector: Collector }
+
+pub type Edit =
+  | add(kind: Kind, name: Text, from: Text?)
+  | link(from: Text, to: Text)
+  | unlink(from: Text, to: Text)
+  | move(name: Text, from: Text, to: Text)
+  | retire(screen: Text)
+
+pub type Refusal =
+  | bad_name
+  | name_taken(Text)
+  | no_object(Text)
+  | no_link(from: Text, to: Text)
+  | not_a_screen(Text)
+  | doomed(Text)
+
+pub fn Refusal.message(self) -> Text {
+  match self {
+    :bad_name => "a name can't be blank, or have control characters"
+    :name_taken(name) => "there's already an object named {shlex.quote(name)}"
+    :no_object(name) => "there's no object named {shlex.quote(name)}"
+    :no_link(from, to) => "{shlex.quote(from)} has no link to {shlex.quote(to)}"
+    :not_a_screen(name) => "{shlex.quote(name)} isn't a screen"
+    :doomed(name) =>
+      "{shlex.quote(name)} is being freed: no screen reached it when the collection started"
+  }
+}
+
+// Runs `work` as one transaction, with no other command on the store. If it fails, nothing is
+// saved.
+pub fn change<T: Owned, E>(folder: Path, work: fn(edit Store) -> T fails E) -> T {
+  var store = open(folder)
+  before = store.collector
+  answer = work(edit store)
+  Store { tables, collector } = take store
+  var changed = take tables
+  if collector != before { changed.set_state(bytes.encode(collector)) }
+  changed.commit()
+  answer
+}
+
+// Like `change`, but it never saves. Reading takes `edit` because it fills the cache of pages.
+pub fn read<T: Owned, E>(folder: Path, work: fn(edit Store) -> T fails E) -> T {
+  var store = open(folder)
+  work(edit store)
+}
+
+fn open(folder: Path) -> Store {
+  var opened = tables.open(folder)
+  state = opened.state()
+  collector = if state.is_empty() {
+    Collector.new()
+  } else {
+    bytes.try_decode<Collector>(state)
+      else fail Damaged { what: "the collector's state can't be read" }
+  }
+
+  Store { tables: opened, collector }
+}
+
+fn Store.id(edit self, name: Str) -> Id { @tables.find(name) else fail Refusal.no_object(name) }
+fn Store.name(edit self, id: Id) -> Text { @tables.object(id).name }
+
+pub fn Store.apply(edit self, change: Edit) {
+  match change {
+    :add(kind, name, from) => {
+      id = @add(Object { kind, name })
+      if from is some(source) { @set_link(@id(source), id, true) }
+    }
+    :link(from, to) => @set_link(@id(from), @id(to), true)
+    :unlink(from, to) => @unlink(from, to)
+    :move(name, from, to) => {
+      @unlink(from, name)
+      @set_link(@id(to), @id(name), true)
+    }
+    :retire(name) => {
+      id = @id(name)
+      if @tables.object(id).kind is not :screen { fail Refusal.not_a_screen(name) }
+      @set_link(root, id, false)
+      @tables.set_kind(id, :component)
+    }
+  }
+}
+
+fn Store.add(edit self, object: Object) -> Id {
+  name = object.name
+  if name.is_blank() or name.chars.any(c => c.is_unsafe_to_print()) { fail Refusal.bad_name }
+  if @tables.find(name) is not none { fail Refusal.name_taken(name) }
+  id = with Graph = edit @tables { @collector.add_object(object) }
+  if object.kind is :screen { @set_link(root, id, true) }
+  id
+}
+
+fn Store.unlink(edit self, from: Str, to: Str) {
+  (source, target) = (@id(from), @id(to))
+  is_linked = with Graph = edit @tables { Graph.has_link(source, target) }
+  if not is_linked { fail Refusal.no_link(from, to) }
+  @set_link(source, target, false)
+}
+
+fn Store.set_link(edit self, from: Id, to: Id, is_linked: Bool) {
+  {
+    with Graph = edit @tables { @collector.set_link(from, to, is_linked) }
+  } catch Doomed(doomed) {
+    fail Refusal.doomed(@name(doomed.id))
+  }
+}
+
+// Lists of objects are in the order that they were added.
+pub fn Store.objects(edit self) -> List<Object> { @tables.ids().map(id => @tables.object(id)) }
+
+pub data Details { object: Object, targets: List<Text>, sources: List<Text> }
+
+pub fn Store.details(edit self, name: Str) -> Details {
+  id = @id(name)
+  Details {
+    object: @tables.object(id),
+    targets: @tables.targets(id).map(target => @name(target)),
+    sources: @tables.sources(id).filter(source => source != root).map(source => @name(source)),
+  }
+}
