@@ -12,15 +12,26 @@ import ./tables
 data Options { store: cli.File, command: Command }
 
 type Command =
-  | init                                      // make an empty store in the folder STORE
+  | init  // make an empty store in the folder STORE
   | add(kind: Kind, name: Text, from: Text?)  // add an object, with a link to it from FROM
-  | link(from: Text, to: Text)                // add a link
-  | unlink(from: Text, to: Text)              // remove a link
-  | move(name: Text, from: Text, to: Text)    // replace FROM's link to NAME with one from TO
-  | retire(screen: Text)                      // turn a screen into an ordinary component
-  | list                                      // print every stored object
-  | show(name: Text)                          // print an object's links
+  | link(from: Text, to: Text)  // add a link
+  | unlink(from: Text, to: Text)  // remove a link
+  | move(name: Text, from: Text, to: Text)  // replace FROM's link to NAME with one from TO
+  | retire(screen: Text)  // turn a screen into an ordinary component
+  | start  // start a collection
+  | step(Pace)  // do one step of the running collection
+  | collect(Pace)  // finish the running collection or a new one, a step at a time
+  | status  // print the collector's progress and counts
+  | list  // print every stored object
+  | show(name: Text)  // print an object's links
 
+type Units = Size where it > 0, "has to be at least 1"
+
+data Pace {
+  work: Units = 1000,  // the most links and objects that a step deals with
+}
+
+Pace is cli.Cli { work as "--work N" }
 Options is cli.Cli { store as "STORE", command as "COMMAND" }
 
 table Exit | code: u8 {
@@ -41,6 +52,19 @@ fn run(folder: Path, command: Command) {
     :unlink(from, to) => apply(folder, :unlink(from, to))
     :move(name, from, to) => apply(folder, :move(name, from, to))
     :retire(screen) => apply(folder, :retire(screen))
+    :start => print(store.change(folder, (edit design) => {
+      design.start()
+      report.started(design.collector)
+    }))
+    :step(pace) => print(store.change(folder, (edit design) => {
+      freed = design.step(pace.work)
+      report.stepped(freed, design.collector.collections, design.collector.phase)
+    }))
+    :collect(pace) => {
+      (number, freed) = store.collect(folder, pace.work)
+      print(report.stepped(freed, number, :idle))
+    }
+    :status => print(store.read(folder, (edit design) => report.status(design.collector)))
     :list => print(store.read(folder, (edit design) => report.objects(design.objects())))
     :show(name) => print(store.read(folder, (edit design) => report.details(design.details(name))))
   }

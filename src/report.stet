@@ -1,5 +1,6 @@
 // The words that commands print. Names are quoted as a shell would need them.
 import shlex
+import ./collector { Collector, Phase }
 import ./graph { Object }
 import ./store { Details }
 
@@ -11,5 +12,28 @@ pub fn details(shown: Details) -> Text {
   var text = object_line(shown.object)
   for name in shown.targets { text.add("  -> {shlex.quote(name)}\n") }
   for name in shown.sources { text.add("  <- {shlex.quote(name)}\n") }
+  text
+}
+
+fn progress(number: Size, phase: Phase) -> Text {
+  match phase {
+    :idle if number == 0 => "no collection has started"
+    :idle => "collection {number} is finished"
+    :marking => "collection {number} is marking"
+    :sweeping(_) => "collection {number} is sweeping"
+  }
+}
+
+pub fn started(state: Collector) -> Text { "{progress(state.collections, state.phase)}\n" }
+
+pub fn stepped(freed: Int, number: Size, phase: Phase) -> Text {
+  "freed {freed}; {progress(number, phase)}\n"
+}
+
+pub fn status(state: Collector) -> Text {
+  var text = "{progress(state.collections, state.phase)}\n"
+  text.add("objects: {state.object_count()}\n")
+  text.add("freed by this collection: {state.freed}\n")
+  text.add("freed by all collections: {state.total_freed}\n")
   text
 }

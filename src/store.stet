@@ -22,6 +22,7 @@ pub type Refusal =
   | no_link(from: Text, to: Text)
   | not_a_screen(Text)
   | doomed(Text)
+  | already_collecting
 
 pub fn Refusal.message(self) -> Text {
   match self {
@@ -32,6 +33,7 @@ pub fn Refusal.message(self) -> Text {
     :not_a_screen(name) => "{shlex.quote(name)} isn't a screen"
     :doomed(name) =>
       "{shlex.quote(name)} is being freed: no screen reached it when the collection started"
+    :already_collecting => "a collection is running already"
   }
 }
 
@@ -112,6 +114,44 @@ fn Store.set_link(edit self, from: Id, to: Id, is_linked: Bool) {
     with Graph = edit @tables { @collector.set_link(from, to, is_linked) }
   } catch Doomed(doomed) {
     fail Refusal.doomed(@name(doomed.id))
+  }
+}
+
+pub fn Store.start(edit self) {
+  if @collector.is_running() { fail Refusal.already_collecting }
+  with Graph = edit @tables { @collector.start() }
+}
+
+// Does up to `units` of the running collection's work, and returns how many objects that freed.
+pub fn Store.step(edit self, units: Size) -> Int {
+  before = @collector.total_freed
+  with Graph = edit @tables {
+    for _ in 0..units {
+      if not @collector.is_running() { break }
+      @collector.advance()
+    }
+  }
+
+  @collector.total_freed - before
+}
+
+// Finishes the running collection, or else a new one, and returns its number and how many objects
+// this call freed. Each step is its own transaction, so other commands run in between. They may
+// even finish this collection and start the next, which is then left alone.
+pub fn collect(folder: Path, units: Size) -> (Size, Int) {
+  number = change(folder, (edit store) => {
+    if not store.collector.is_running() { store.start() }
+    store.collector.collections
+  })
+
+  var freed = 0
+  loop {
+    stepped = change(folder, (edit store) => {
+      is_ours = store.collector.is_running() and store.collector.collections == number
+      if is_ours { some(store.step(units)) } else { none }
+    })
+
+    freed += stepped else return (number, freed)
   }
 }
 
