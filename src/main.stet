@@ -22,6 +22,7 @@ type Command =
   | step(Pace)  // do one step of the running collection
   | collect(Pace)  // finish the running collection or a new one, a step at a time
   | status  // print the collector's progress and counts
+  | why(name: Text)  // explain why an object was kept
   | list  // print every stored object
   | show(name: Text)  // print an object's links
 
@@ -65,6 +66,7 @@ fn run(folder: Path, command: Command) {
       print(report.stepped(freed, number, :idle))
     }
     :status => print(store.read(folder, (edit design) => report.status(design.collector)))
+    :why(name) => print(report.why(name, store.read(folder, (edit design) => design.why(name))))
     :list => print(store.read(folder, (edit design) => report.objects(design.objects())))
     :show(name) => print(store.read(folder, (edit design) => report.details(design.details(name))))
   }

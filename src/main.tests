@@ -154,3 +154,30 @@ test "an empty store can be collected" with scenarios {
     expect ok("collect") == "freed 0; collection 1 is finished\n"
   })
 }
+
+test "why gives a shortest chain of links from a screen" with scenarios {
+  with_sample(() => {
+    expect ok("why home") == "home is kept: it's a screen\n"
+    expect ok("why blue") == "blue is kept: screen settings -> card -> button -> blue\n"
+    _ = ok("link blue card")
+    _ = ok("link home button")
+    expect ok("why blue") == "blue is kept: screen home -> button -> blue\n"
+    expect_refusal("why nothing", "there's no object named nothing")
+  })
+}
+
+test "why explains an object that no screen reaches" with scenarios {
+  with_sample(() => {
+    for_now = "is kept until the next collection: no screen reaches it, but"
+    expect ok("why old-menu") == "old-menu {for_now} no collection has started\n"
+    _ = ok("start")
+    _ = ok("unlink settings card")
+    _ = ok("add style green")
+    expect ok("why old-menu")
+      == "old-menu is being freed: no screen reached it when collection 1 started\n"
+
+    if each(true, false) { _ = ok("collect") }
+    expect ok("why blue") == "blue {for_now} one did when collection 1 started\n"
+    expect ok("why green") == "green {for_now} it was added after collection 1 started\n"
+  })
+}

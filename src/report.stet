@@ -2,7 +2,7 @@
 import shlex
 import ./collector { Collector, Phase }
 import ./graph { Object }
-import ./store { Details }
+import ./store { Details, Reason }
 
 fn object_line(object: Object) -> Text { "{object.kind.name} {shlex.quote(object.name)}\n" }
 
@@ -36,4 +36,19 @@ pub fn status(state: Collector) -> Text {
   text.add("freed by this collection: {state.freed}\n")
   text.add("freed by all collections: {state.total_freed}\n")
   text
+}
+
+pub fn why(name: Str, reason: Reason) -> Text {
+  quoted = shlex.quote(name)
+  for_now = "{quoted} is kept until the next collection: no screen reaches it, but"
+  match reason {
+    :reached([_]) => "{quoted} is kept: it's a screen\n"
+    :reached(route) =>
+      "{quoted} is kept: screen {route.map(hop => shlex.quote(hop)).join(" -> ")}\n"
+    :never_collected => "{for_now} no collection has started\n"
+    :added_since(number) => "{for_now} it was added after collection {number} started\n"
+    :reached_at_start(number) => "{for_now} one did when collection {number} started\n"
+    :not_swept_yet(number) =>
+      "{quoted} is being freed: no screen reached it when collection {number} started\n"
+  }
 }

@@ -4,6 +4,7 @@ import shlex
 import ./collector { Collector, Doomed }
 import ./graph { Graph, Id, Kind, Object, root }
 import ./page { Damaged }
+import ./routes
 import ./tables { Tables }
 
 pub type Store { tables: Tables, pub readonly collector: Collector }
@@ -167,4 +168,27 @@ pub fn Store.details(edit self, name: Str) -> Details {
     targets: @tables.targets(id).map(target => @name(target)),
     sources: @tables.sources(id).filter(source => source != root).map(source => @name(source)),
   }
+}
+
+// Why an object is still stored. A number is that of the latest collection.
+pub type Reason =
+  | reached(route: List<Text>)  // a shortest chain of links, from a screen to the object
+  | never_collected
+  | added_since(Size)
+  | reached_at_start(Size)
+  | not_swept_yet(Size)
+
+pub fn Store.why(edit self, name: Str) -> Reason {
+  id = @id(name)
+  route = with Graph = edit @tables { routes.shortest(id, other => Graph.has_link(root, other)) }
+  if route is some(ids) { return :reached(ids.map(hop => @name(hop))) }
+
+  latest = @collector.collections
+  if latest == 0 { return :never_collected }
+  if id >= @collector.first_new { return :added_since(latest) }
+  if @is_doomed(id) { :not_swept_yet(latest) } else { :reached_at_start(latest) }
+}
+
+fn Store.is_doomed(edit self, id: Id) -> Bool {
+  with Graph = edit @tables { @collector.is_doomed(id) }
 }
