@@ -2,6 +2,7 @@
 import cli
 import io
 import system
+import ./batch { BadLine }
 import ./graph { Kind }
 import ./page { Damaged }
 import ./report
@@ -18,6 +19,7 @@ type Command =
   | unlink(from: Text, to: Text)  // remove a link
   | move(name: Text, from: Text, to: Text)  // replace FROM's link to NAME with one from TO
   | retire(screen: Text)  // turn a screen into an ordinary component
+  | apply  // make the edits on standard input, one on each line, or none of them
   | start  // start a collection
   | step(Pace)  // do one step of the running collection
   | collect(Pace)  // finish the running collection or a new one, a step at a time
@@ -53,6 +55,10 @@ fn run(folder: Path, command: Command) {
     :unlink(from, to) => apply(folder, :unlink(from, to))
     :move(name, from, to) => apply(folder, :move(name, from, to))
     :retire(screen) => apply(folder, :retire(screen))
+    :apply => {
+      input = io.read_stdin()
+      store.change(folder, (edit design) => batch.apply(edit design, input))
+    }
     :start => print(store.change(folder, (edit design) => {
       design.start()
       report.started(design.collector)
@@ -81,6 +87,7 @@ fn main() -> u8 {
   run(options.store.path(), options.command) catch e {
     return match e {
       Refusal(refusal) => stop(:refused, refusal.message())
+      BadLine(line) => stop(:refused, "line {line.number}: {line.message}")
       Damaged(damage) => stop(:failed, "the store is damaged: {damage.what}")
       io.Error(error) => stop(:failed, error.unquoted())
     }

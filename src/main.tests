@@ -38,13 +38,14 @@ fn with_store(scene: fn()) {
 
 fn with_sample(scene: fn()) {
   with_store(() => {
-    for command in sample { _ = ok(command) }
+    _ = ok("apply", sample.join("\n"))
     scene()
   })
 }
 
 test "objects and links are kept from one command to the next" with scenarios {
-  with_sample(() => {
+  with_store(() => {
+    for command in sample { _ = ok(command) }
     expect ok("list") == all_objects
     expect ok("show blue") == "style blue\n  <- button\n  <- old-item\n"
     _ = ok("move button card home")
@@ -179,5 +180,29 @@ test "why explains an object that no screen reaches" with scenarios {
     if each(true, false) { _ = ok("collect") }
     expect ok("why blue") == "blue {for_now} one did when collection 1 started\n"
     expect ok("why green") == "green {for_now} it was added after collection 1 started\n"
+  })
+}
+
+test "a batch can have every kind of edit, comments and quoted names" with scenarios {
+  with_sample(() => {
+    _ = ok(
+      "apply",
+      "# A new screen\r\nadd screen 'Sign in'\n\nmove button card \"Sign in\"  # now\n"
+        + "unlink button blue\nretire home\nlink button home\nadd style red#1 button",
+    )
+    expect ok("show button") == "component button\n  -> home\n  -> 'red#1'\n  <- 'Sign in'\n"
+    expect ok("why home") == "home is kept: screen 'Sign in' -> button -> home\n"
+  })
+}
+
+test "one bad line refuses the whole batch" with scenarios {
+  with_sample(() => {
+    good = "add style red home\n"
+    expect_refusal("apply", "line 2: there's no object named x", good + "link red x")
+    expect_refusal("apply", "line 3: it isn't an edit", good + "\nadd gadget x")
+    expect_refusal("apply", "line 2: it isn't an edit", good + "link red")
+    expect_refusal("apply", "line 2: a quote is left open", good + "add style 'x")
+    expect run_command("db apply", input: [0xff]).stderr == "designgc: line 1: it isn't UTF-8\n"
+    expect ok("list") == all_objects
   })
 }

@@ -1,0 +1,34 @@
+// Many edits in one transaction. Each line is an edit, written as it would be on the command line.
+import shlex
+import ./graph { Kind }
+import ./store { Edit, Refusal, Store }
+
+pub data BadLine { number: Int, message: Text }
+
+fn parse(words: [Str]) -> Edit? {
+  match words {
+    ["add", kind, name] => :add(try Kind.from_name(kind), name, none)
+    ["add", kind, name, from] => :add(try Kind.from_name(kind), name, from)
+    ["link", from, to] => :link(from, to)
+    ["unlink", from, to] => :unlink(from, to)
+    ["move", name, from, to] => :move(name, from, to)
+    ["retire", screen] => :retire(screen)
+    else => none
+  }
+}
+
+// Blank lines and comments, which begin with #, are skipped.
+pub fn apply(edit design: Store, input: [u8]) {
+  for index, line in input.lines() {
+    number = index + 1
+    text = line.utf8() else fail BadLine { number, message: "it isn't UTF-8" }
+    words = shlex.split(text, skip_comments: true)
+      else fail BadLine { number, message: "a quote is left open" }
+    if words.is_empty() { continue }
+    change = parse(words.map(word => word[..]))
+      else fail BadLine { number, message: "it isn't an edit" }
+    design.apply(change) catch Refusal(refusal) {
+      fail BadLine { number, message: refusal.message() }
+    }
+  }
+}
