@@ -18,56 +18,101 @@ const signature = "designgc 1"
 
 pub type Number = Size
 pub type Key = (Size, Size)
-pub type Value = List<u8> where it.size <= max_value_size
-pub data Entry { key: Key, value: Value }
 
 // Page 0. It's never free, so a `first_free` or a `free` link of 0 ends the list of free pages.
 pub data Header { page_count: Number, first_free: Number }
 
-// A node of a B+ tree. Level 0 is a leaf. `size` is the number of bytes that its entries take.
-pub type Node { pub readonly level: u8, pub readonly entries: List<Entry>, pub readonly size: Int }
-  claim @size == @entries.sum(entry => entry.size())
+// A node of a B+ tree. Level 0 is a leaf. Its entries stay in their disk layout, in key order: two
+// numbers for the key, one for the value's size, and the value. `starts` says where each begins.
+pub type Node { pub readonly level: u8, bytes: List<u8> = [], starts: List<u16> = [] }
 
 pub type Page = header(Header) | node(Node) | free(next: Number)
 
 // The files don't hold what this program wrote.
 pub data Damaged { what: Text }
 
-fn number_size(number: Size) -> Int { max(u64(number).bit_width(), 1).ceil_div(7) }
+pub fn Node.new(level: u8) -> Node { Node { level } }
 
-fn Entry.size(self) -> Int {
-  number_size(@key.0) + number_size(@key.1) + number_size(@value.size) + @value.size
+pub fn Node.count(self) -> Size { @starts.size }
+pub fn Node.size(self) -> Size { @bytes.size }
+
+// Returns where an entry begins, or where the next one would.
+fn Node.offset(self, index: Int) -> Int {
+  if index == @count() { @size() } else { @starts[index] }
 }
 
-pub fn Node.new(level: u8, take entries: List<Entry>) -> Node {
-  size = entries.sum(entry => entry.size())
-  Node { level, entries, size }
+inline fn read_number(bytes: [u8], edit at: Int) -> Size? {
+  Size.of(try leb128.read(bytes, edit at))
 }
 
-// Returns the position of the first entry whose key is `key` or greater.
-pub fn Node.position(self, key: Key) -> Int { @entries.partition_point(entry => entry.key < key) }
-
-pub fn Node.insert(edit self, at: Int, take entry: Entry) {
-  @size += entry.size()
-  @entries.insert(at, entry)
+inline fn read_key(bytes: [u8], edit at: Int) -> Key? {
+  (try read_number(bytes, edit at), try read_number(bytes, edit at))
 }
 
-pub fn Node.remove(edit self, at: Int) {
-  @size -= @entries[at].size()
-  @entries.remove(at)
+inline fn Node.key_from(self, start: u16) -> Key {
+  var at = Int(start)
+  read_key(@bytes, edit at) else panic("entries are checked when their page is read")
+}
+
+// Returns none if the index is outside the node.
+pub fn Node.key(self, index: Int) -> Key? { @key_from(try @starts.get(index)) }
+pub fn Node.keys(self) -> List<Key> { @starts.map(start => @key_from(start)) }
+
+pub fn Node.value(self, index: Int) -> [u8] {
+  var at = @offset(index)
+  for _ in 0..3 { _ = read_number(@bytes, edit at) }
+  @bytes[at..@offset(index + 1)]
+}
+
+// Returns the index of the first entry whose key is `key` or greater.
+pub fn Node.position(self, key: Key) -> Int {
+  @starts.partition_point(start => @key_from(start) < key)
+}
+
+pub fn Node.find(self, key: Key) -> Int? {
+  index = @position(key)
+  if @key(index) == key { index } else { none }
+}
+
+// Adds an entry, or replaces its value. The node may then be too large to save until it's split.
+pub fn Node.put(edit self, key: Key, value: [u8]) {
+  require value.size <= max_value_size
+
+  index = @position(key)
+  if @key(index) == key { @remove(index) }
+  var entry = List<u8>()
+  leb128.put(edit entry, u64(key.0))
+  leb128.put(edit entry, u64(key.1))
+  cursor.put_length_prefixed(edit entry, value)
+
+  at = @offset(index)
+  moved = @size() - at
+  @bytes.grow_by(entry.size, 0)
+  @bytes.copy_items(at, at + entry.size, moved)
+  @bytes[at..at + entry.size].copy_from(entry)
+  for edit start in @starts[index..] { start += u16(entry.size) }
+  @starts.insert(index, u16(at))
+}
+
+pub fn Node.remove(edit self, index: Int) {
+  (from, to) = (@offset(index), @offset(index + 1))
+  @bytes.remove_range(from, to)
+  @starts.remove(index)
+  for edit start in @starts[index..] { start -= u16(to - from) }
 }
 
 // Removes about half of the node's bytes from its end, and returns them as a node.
 pub fn Node.split(edit self) -> Node {
-  var kept = 0, kept_size = 0
-  while kept_size < @size / 2 {
-    kept_size += @entries[kept].size()
-    kept += 1
-  }
+  index = @starts.partition_point(start => start < @size() / 2)
+  at = @offset(index)
+  starts = @starts.split_off(index).map(start => start - u16(at))
+  Node { level: @level, bytes: @bytes.split_off(at), starts }
+}
 
-  upper = Node.new(@level, @entries.split_off(kept))
-  @size -= upper.size
-  upper
+// Undoes a split.
+pub fn Node.append(edit self, upper: Node) {
+  for start in upper.starts { @starts.push(start + u16(@size())) }
+  @bytes.extend(upper.bytes)
 }
 
 // The checksum covers the page's number too, so a page that's in the wrong place is noticed.
@@ -86,12 +131,8 @@ pub fn encode(number: Number, page: Page) -> List<u8> {
     }
     :node(node) => {
       bytes.extend(['N', node.level])
-      bytes.put_le16(u16(node.entries.size))
-      for entry in node.entries {
-        leb128.put(edit bytes, u64(entry.key.0))
-        leb128.put(edit bytes, u64(entry.key.1))
-        cursor.put_length_prefixed(edit bytes, entry.value)
-      }
+      bytes.put_le16(u16(node.count()))
+      bytes.extend(node.bytes)
     }
     :free(next) => {
       bytes.push('F')
@@ -129,14 +170,17 @@ fn parse(body: [u8]) -> Page? {
 
 fn parse_node(edit input: cursor.Cursor) -> Node? {
   level = input.u8()
-  var entries = List<Entry>()
-  for _ in 0..input.le16() {
-    key: Key = (input.varint_size(), input.varint_size())
-    value = input.length_prefixed()
-    if value.size > max_value_size { return none }
-    if entries.last() is some(previous) and previous.key >= key { return none }
-    entries.push(Entry { key, value })
+  var starts = List.filled(input.le16(), u16(0)), at = 0, previous: Key? = none
+  bytes = input.rest
+  for edit start in starts {
+    start = u16(at)
+    key = try read_key(bytes, edit at)
+    value_size = try read_number(bytes, edit at)
+    if value_size > min(max_value_size, bytes.size - at) { return none }
+    if previous is some(lower) and lower >= key { return none }
+    previous = key
+    at += value_size
   }
 
-  Node.new(level, entries)
+  Node { level, bytes: bytes[..at], starts }
 }

@@ -1,13 +1,17 @@
 // Returns a node with as many of the entries as fit in `room` bytes.
 fn node_of(level: u8, items: [(Key, u16)], room: Int) -> Node {
-  var node = Node.new(level, [])
+  var node = Node.new(level)
   for (key, length) in items {
-    entry = Entry { key, value: List.filled(Int(length) % (max_value_size + 1), u8(7)) }
-    is_new = not node.entries.any(other => other.key == key)
-    if is_new and node.size + entry.size() <= room { node.insert(node.position(key), entry) }
+    if node.find(key) is not none { continue }
+    node.put(key, List.filled(Int(length) % (max_value_size + 1), u8(7)))
+    if node.size() > room { node.remove(node.position(key)) }
   }
 
   node
+}
+
+fn entries(node: Node) -> List<(Key?, List<u8>)> {
+  List.filled_by(node.count(), index => (node.key(index), copy node.value(index)))
 }
 
 test "a node reads back" (number: Number, level: u8, items: List<(Key, u16)>) {
@@ -20,16 +24,10 @@ test "a header and a free page read back" (header: Header, next: Number) {
   expect decode(9, encode(9, :free(next))) == :free(next)
 }
 
-test "a number's size is the size that's written" (number: Size) {
-  var bytes = List<u8>()
-  leb128.put(edit bytes, u64(number))
-  expect number_size(number) == bytes.size
-}
-
 test "a node that's exactly full fits in its page" {
   items = List.filled_by(5, i => (Key((i, 0)), u16(if i < 4 { 1000 } else { 69 })))
   node = node_of(0, items, node_capacity)
-  expect node.size == node_capacity
+  expect node.size() == node_capacity
   expect decode(1, encode(1, :node(node))) == :node(node)
 }
 
@@ -38,8 +36,10 @@ test "a split keeps every entry, and both halves fit" (items: List<(Key, u16)>) 
   whole = node_of(0, large[..4] + items + large[4..], node_capacity * 5 / 4)
   var lower = copy whole
   upper = lower.split()
-  expect lower.entries + upper.entries == whole.entries
-  expect 0 < lower.size <= node_capacity and 0 < upper.size <= node_capacity
+  expect entries(lower) + entries(upper) == entries(whole)
+  expect 0 < lower.size() <= node_capacity and 0 < upper.size() <= node_capacity
+  lower.append(upper)
+  expect lower == whole
 }
 
 test "any changed byte is noticed" (at: u16, flip: u8) {
@@ -57,7 +57,8 @@ test "a page that's misplaced, short or blank is noticed" {
 
 test "a page in another format is refused, though its checksum is right" {
   out_of_order = "N\0\x02\0\x05\0\0\x04\0\0"
-  var bytes = concat(["....", each("X", "Hdesigngc 2", out_of_order)])
+  too_many = "N\0\x7f\x7f"
+  var bytes = concat(["....", each("X", "Hdesigngc 2", out_of_order, too_many)])
   bytes.grow_to(page_size, 0)
   bytes.store_le32(0, checksum(1, bytes[4..]))
   expect decode(1, bytes) fails Damaged { what: "page 1 isn't in this program's format" }

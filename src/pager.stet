@@ -22,7 +22,7 @@ pub type Pager {
 // Makes a store whose pages 1 to `root_count` are empty leaves. It fails if there's one already.
 pub fn create(folder: Path, root_count: Size) {
   var bytes = page.encode(0, :header(Header { page_count: root_count + 1, first_free: 0 }))
-  for number in 1..=root_count { bytes.append(page.encode(number, :node(Node.new(0, [])))) }
+  for number in 1..=root_count { bytes.append(page.encode(number, :node(Node.new(0)))) }
   io.make_folders(folder)
   io.save_new("{folder}/pages", bytes)
 }

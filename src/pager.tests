@@ -3,7 +3,7 @@ import system { FakeDisk }
 with Fs, Disk, FileInfo, FileControl = FakeDisk.new()
 
 // The tests tell nodes apart by their levels.
-fn node(level: u8) -> Node { Node.new(level, []) }
+fn node(level: u8) -> Node { Node.new(level) }
 
 fn levels() -> List<u8> {
   var pager = open("db")

@@ -3,7 +3,7 @@
 // A branch has an entry for each child. Its key is the least that the child may hold, and its value
 // is the child's page number.
 import leb128
-import ./page { Damaged, Entry, Key, Node, Number, Value, node_capacity }
+import ./page { Damaged, Key, Node, Number, node_capacity }
 import ./pager { Pager }
 
 // A node that's smaller than this is merged with a neighbor.
@@ -13,15 +13,16 @@ const least_key: Key = (0, 0)
 
 fn broken(number: Number) -> Damaged { Damaged { what: "page {number} doesn't fit its tree" } }
 
-fn branch_entry(key: Key, child: Number) -> Entry {
+fn put_child(edit branch: Node, key: Key, child: Number) {
   var value = List<u8>()
   leb128.put(edit value, u64(child))
-  Entry { key, value }
+  branch.put(key, value)
 }
 
-fn child_of(entry: Entry) -> Number? {
+fn child_of(branch: Node, position: Int) -> Number? {
+  if not 0 <= position < branch.count() { return none }
   var at = 0
-  Number.of(try leb128.read(entry.value, edit at))
+  Number.of(try leb128.read(branch.value(position), edit at))
 }
 
 // One node on the way down to a key. All of its keys are below `end`.
@@ -30,9 +31,10 @@ data Stop { number: Number, level: u8, position: Int, end: Key? }
 // Returns the child of the branch `stop` that covers `key`.
 fn descend(edit pager: Pager, stop: Stop, key: Key) -> Stop {
   child = pager.read_node(stop.number, node => {
-    position = node.entries.partition_point(entry => entry.key <= key) - 1
-    number = try child_of(try node.entries.get(position))
-    end = node.entries.get(position + 1)?.key else stop.end
+    after = node.position(key)
+    position = if node.key(after) == key { after } else { after - 1 }
+    number = try child_of(node, position)
+    end = node.key(position + 1) else stop.end
     some(Stop { number, level: stop.level - 1, position, end })
   }) else fail broken(stop.number)
 
@@ -51,14 +53,9 @@ fn leaf_for(edit pager: Pager, root: Number, key: Key) -> Stop {
   stop
 }
 
-fn find(node: Node, key: Key) -> Int? {
-  at = node.position(key)
-  if node.entries.get(at)?.key == key { at } else { none }
-}
-
-pub fn get(edit pager: Pager, root: Number, key: Key) -> Value? {
+pub fn get(edit pager: Pager, root: Number, key: Key) -> List<u8>? {
   leaf = leaf_for(edit pager, root, key)
-  pager.read_node(leaf.number, node => some(copy node.entries[try find(node, key)].value))
+  pager.read_node(leaf.number, node => some(copy node.value(try node.find(key))))
 }
 
 // Returns the least key in the tree that's `least` or greater.
@@ -66,32 +63,31 @@ pub fn first_key(edit pager: Pager, root: Number, least: Key) -> Key? {
   var from = least
   loop {
     leaf = leaf_for(edit pager, root, from)
-    found = pager.read_node(leaf.number, node => node.entries.get(node.position(from))?.key)
+    found = pager.read_node(leaf.number, node => node.key(node.position(from)))
     if found is not none { return found }
     from = try leaf.end
   }
 }
 
 // Adds an entry, or replaces its value.
-pub fn put(edit pager: Pager, root: Number, key: Key, take value: Value) {
+pub fn put(edit pager: Pager, root: Number, key: Key, value: [u8]) {
   leaf = leaf_for(edit pager, root, key)
   edit node = pager.node_to_change(leaf.number)
-  if find(node, key) is some(at) { node.remove(at) }
-  node.insert(node.position(key), Entry { key, value })
+  node.put(key, value)
   if needs_balancing(node, leaf.number == root) { rebalance(edit pager, root, key) }
 }
 
 // Does nothing if the key isn't there.
 pub fn remove(edit pager: Pager, root: Number, key: Key) {
   leaf = leaf_for(edit pager, root, key)
-  at = pager.read_node(leaf.number, node => find(node, key)) else return
+  at = pager.read_node(leaf.number, node => node.find(key)) else return
   edit node = pager.node_to_change(leaf.number)
   node.remove(at)
   if needs_balancing(node, leaf.number == root) { rebalance(edit pager, root, key) }
 }
 
 fn needs_balancing(node: Node, is_root: Bool) -> Bool {
-  node.size > node_capacity or (node.size < min_node_size and not is_root)
+  node.size() > node_capacity or (node.size() < min_node_size and not is_root)
 }
 
 // Mends the sizes of the nodes on the way to `key`, from the leaf up.
@@ -101,35 +97,36 @@ fn rebalance(edit pager: Pager, root: Number, key: Key) {
   for depth in reverse 1..path.size {
     stop = path[depth]
     parent = path[depth - 1].number
-    if pager.read_node(stop.number, node => node.size) < min_node_size {
+    if pager.read_node(stop.number, node => node.size()) < min_node_size {
       merge(edit pager, parent, max(stop.position, 1))
     } else {
-      split_if_full(edit pager, parent, stop.position, stop.number)
+      split_if_full(edit pager, parent, stop.number)
     }
   }
 
   node = pager.node(root)
-  if node.size > node_capacity {
+  if node.size() > node_capacity {
     level = node.level + 1
     child = pager.allocate(node)
-    pager.node_to_change(root) = Node.new(level, [branch_entry(least_key, child)])
-    split_if_full(edit pager, root, 0, child)
-  } else if node.level > 0 and node.entries.size == 1 {
+    pager.node_to_change(root) = Node.new(level)
+    put_child(edit pager.node_to_change(root), least_key, child)
+    split_if_full(edit pager, root, child)
+  } else if node.level > 0 and node.count() == 1 {
     only_child = pager.release(child_at(edit pager, root, 0))
     pager.node_to_change(root) = only_child
   }
 }
 
 fn child_at(edit pager: Pager, parent: Number, position: Int) -> Number {
-  pager.read_node(parent, node => child_of(try node.entries.get(position))) else fail broken(parent)
+  pager.read_node(parent, node => child_of(node, position)) else fail broken(parent)
 }
 
-fn split_if_full(edit pager: Pager, parent: Number, position: Int, child: Number) {
-  if pager.read_node(child, node => node.size) <= node_capacity { return }
+fn split_if_full(edit pager: Pager, parent: Number, child: Number) {
+  if pager.read_node(child, node => node.size()) <= node_capacity { return }
   upper = pager.node_to_change(child).split()
-  key = upper.entries[0].key
-  entry = branch_entry(key, pager.allocate(upper))
-  pager.node_to_change(parent).insert(position + 1, entry)
+  key = upper.key(0) else panic("neither half of a full node is empty")
+  sibling = pager.allocate(upper)
+  put_child(edit pager.node_to_change(parent), key, sibling)
 }
 
 // Moves the entries of the child at `position` to the one before it. If that overfills it, it's
@@ -138,9 +135,8 @@ fn merge(edit pager: Pager, parent: Number, position: Int) {
   lower = child_at(edit pager, parent, position - 1)
   upper = pager.release(child_at(edit pager, parent, position))
   pager.node_to_change(parent).remove(position)
-  edit node = pager.node_to_change(lower)
-  node = Node.new(node.level, node.entries + upper.entries)
-  split_if_full(edit pager, parent, position - 1, lower)
+  pager.node_to_change(lower).append(upper)
+  split_if_full(edit pager, parent, lower)
 }
 
 // Checks the tree's order and levels, and returns the numbers of its pages.
@@ -150,15 +146,11 @@ pub fn check(edit pager: Pager, root: Number) -> List<Number> {
   while waiting.pop() is some((start, stop)) {
     numbers.push(stop.number)
     node = pager.node(stop.number)
-    if stop.level > 0 and node.entries.first()?.key != start { fail broken(stop.number) }
-    for entry in node.entries {
-      if entry.key < start or (stop.end is some(end) and entry.key >= end) {
-        fail broken(stop.number)
-      }
+    if stop.level > 0 and node.key(0) != start { fail broken(stop.number) }
+    for key in node.keys() {
+      if key < start or (stop.end is some(end) and key >= end) { fail broken(stop.number) }
 
-      if stop.level > 0 {
-        waiting.push((entry.key, descend(edit pager, stop, entry.key)))
-      }
+      if stop.level > 0 { waiting.push((key, descend(edit pager, stop, key))) }
     }
   }
 

@@ -32,7 +32,7 @@ fn expect_no_lost_pages(edit pages: Pager) {
 }
 
 test "a tree agrees with a Map, as it grows and shrinks" (seed: u32) {
-  var pages = new_tree(), model = Map<Key, Value>(), rng = random.new(seed)
+  var pages = new_tree(), model = Map<Key, List<u8>>(), rng = random.new(seed)
   for puts_in_ten in [9, 5, 1] {
     for _ in 0..300 {
       key: Key = (rng.below(12), rng.below(12))
@@ -79,16 +79,22 @@ test "a tree of three levels shrinks back to its root, in any order" {
   expect_no_lost_pages(edit pages)
 }
 
+fn make_root_a_branch(edit pages: Pager, children: [(Key, Number)]) {
+  edit branch = pages.node_to_change(root)
+  branch = Node.new(1)
+  for (key, child) in children { put_child(edit branch, key, child) }
+}
+
 test "a branch that leads to itself is reported" {
   var pages = new_tree()
-  pages.node_to_change(root) = Node.new(1, [branch_entry(least_key, root)])
+  make_root_a_branch(edit pages, [(least_key, root)])
   expect get(edit pages, root, (1, 1)) fails Damaged { what: "page 1 doesn't fit its tree" }
 }
 
 test "a key that's in the wrong leaf is reported" {
-  var pages = new_tree()
-  leaves = [0, 1].map(_ => pages.allocate(Node.new(0, [Entry { key: (7, 0), value: [] }])))
-  pages.node_to_change(root) =
-    Node.new(1, [branch_entry(least_key, leaves[0]), branch_entry((5, 0), leaves[1])])
+  var pages = new_tree(), leaf = Node.new(0)
+  leaf.put((7, 0), [])
+  leaves = [0, 1].map(_ => pages.allocate(leaf))
+  make_root_a_branch(edit pages, [(least_key, leaves[0]), ((5, 0), leaves[1])])
   expect check(edit pages, root) fails Damaged { what: "page 2 doesn't fit its tree" }
 }
