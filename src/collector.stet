@@ -99,7 +99,7 @@ pub fn Collector.start(edit self) {
   Graph.put_work(Work { id: root, next_target: 0 })
 }
 
-// Does one unit of work, which changes at most one link, mark or object.
+// Does one unit of work, which changes at most one link, mark, object or piece of contents.
 pub fn Collector.advance(edit self) {
   match @phase {
     :idle => {}
@@ -121,8 +121,8 @@ fn Collector.advance_marking(edit self) {
   Graph.put_work(Work { id: work.id, next_target: target + 1 })
 }
 
-// The sweep clears the marks as it goes. It frees an object's links before the object, so that no
-// link ever dangles.
+// The sweep clears the marks as it goes. It frees an object's links and contents before the object,
+// so that nothing ever dangles.
 fn Collector.advance_sweep(edit self, next: Id) {
   id = Graph.first_object(next) else @first_new
   if id >= @first_new {
@@ -134,7 +134,7 @@ fn Collector.advance_sweep(edit self, next: Id) {
     Graph.remove_link(id, target)
   } else if Graph.first_source(id, 0) is some(source) {
     Graph.remove_link(source, id)
-  } else {
+  } else if not Graph.remove_piece(id) {
     Graph.remove_object(id)
     @freed += 1
     @total_freed += 1

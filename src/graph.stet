@@ -23,6 +23,9 @@ pub port Graph {
   add_object(id: Id, object: Object) fails Damaged | io.Error
   remove_object(id: Id) fails Damaged | io.Error
 
+  // Removes one piece of an object's contents. Returns false if there was none.
+  remove_piece(id: Id) -> Bool fails Damaged | io.Error
+
   first_target(from: Id, least: Id) -> Id? fails Damaged | io.Error
   first_source(to: Id, least: Id) -> Id? fails Damaged | io.Error
   has_link(from: Id, to: Id) -> Bool fails Damaged | io.Error

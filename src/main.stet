@@ -20,6 +20,8 @@ type Command =
   | move(name: Text, from: Text, to: Text)  // replace FROM's link to NAME with one from TO
   | retire(screen: Text)  // turn a screen into an ordinary component
   | apply  // make the edits on standard input, one on each line, or none of them
+  | put(name: Text)  // replace an object's contents with standard input
+  | get(name: Text)  // print an object's contents
   | start  // start a collection
   | step(Pace)  // do one step of the running collection
   | collect(Pace)  // finish the running collection or a new one, a step at a time
@@ -31,7 +33,7 @@ type Command =
 type Units = Size where it > 0, "has to be at least 1"
 
 data Pace {
-  work: Units = 1000,  // the most links and objects that a step deals with
+  work: Units = 1000,  // the most links, objects and kilobytes of contents that a step deals with
 }
 
 Pace is cli.Cli { work as "--work N" }
@@ -45,7 +47,7 @@ table Exit | code: u8 {
 fn apply(folder: Path, change: Edit) { store.change(folder, (edit design) => design.apply(change)) }
 
 // Output is printed once the store is closed, so a slow reader doesn't hold up other commands.
-fn print(text: Str) { io.with_stdout(add => add(text)) }
+fn print(output: [u8]) { io.with_stdout(add => add(output)) }
 
 fn run(folder: Path, command: Command) {
   match command {
@@ -59,6 +61,11 @@ fn run(folder: Path, command: Command) {
       input = io.read_stdin()
       store.change(folder, (edit design) => batch.apply(edit design, input))
     }
+    :put(name) => {
+      input = io.read_stdin()
+      store.change(folder, (edit design) => design.set_contents(name, input))
+    }
+    :get(name) => print(store.read(folder, (edit design) => design.contents(name)))
     :start => print(store.change(folder, (edit design) => {
       design.start()
       report.started(design.collector)

@@ -206,3 +206,28 @@ test "one bad line refuses the whole batch" with scenarios {
     expect ok("list") == all_objects
   })
 }
+
+test "contents of any size are kept, replaced, and untouched by a collection" with scenarios {
+  with_sample(() => {
+    contents = "0123456".repeat(3000)[..each(0, 1, 1000, 1001, 21_000)] + ""
+    expect ok("get card") == ""
+    _ = ok("put card", "x".repeat(5000))
+    _ = ok("put card", contents)
+    _ = ok("put old-menu", "y".repeat(9000))
+    _ = ok("collect")
+    expect ok("get card") == contents
+  })
+}
+
+test "large contents are freed over many steps, and never read in part" with scenarios {
+  with_store(() => {
+    _ = ok("add style photo")
+    _ = ok("put photo", "x".repeat(50_000))
+    _ = ok("start")
+    expect ok("step --work 52") == "freed 0; collection 1 is sweeping\n"
+    message = "photo is being freed: no screen reached it when the collection started"
+    expect_refusal("get photo", message)
+    expect_refusal("put photo", message)
+    expect ok("step --work 2") == "freed 1; collection 1 is finished\n"
+  })
+}

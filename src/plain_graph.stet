@@ -4,6 +4,7 @@ import ./graph { Graph, Id, Object, Work }
 
 pub data PlainGraph {
   objects: Set<Id> = Set(),
+  pieces: Map<Id, Size> = Map(),  // how many pieces of contents an object has
   links: Set<(Id, Id)> = Set(),
   marks: Set<Id> = Set(),
   work: Map<Id, Id> = Map(),
@@ -13,6 +14,12 @@ pub PlainGraph is Graph {
   fn first_object(self, least: Id) -> Id? { @objects.keys().filter(id => id >= least).min() }
   fn add_object(edit self, id: Id, _object: Object) { @objects.add(id) }
   fn remove_object(edit self, id: Id) { @objects.swap_remove(id) }
+
+  fn remove_piece(edit self, id: Id) -> Bool {
+    count = @pieces.get(id) else return false
+    if count > 1 { @pieces[id] = count - 1 } else { @pieces.swap_remove(id) }
+    true
+  }
 
   fn first_target(self, from: Id, least: Id) -> Id? {
     @links.keys().filter(link => link.0 == from and link.1 >= least).map(link => link.1).min()

@@ -118,6 +118,19 @@ fn Store.set_link(edit self, from: Id, to: Id, is_linked: Bool) {
   }
 }
 
+// The sweep may have taken part of a doomed object's contents already.
+fn Store.surviving_id(edit self, name: Str) -> Id {
+  id = @id(name)
+  if @is_doomed(id) { fail Refusal.doomed(name) }
+  id
+}
+
+pub fn Store.contents(edit self, name: Str) -> List<u8> { @tables.contents(@surviving_id(name)) }
+
+pub fn Store.set_contents(edit self, name: Str, contents: [u8]) {
+  @tables.set_contents(@surviving_id(name), contents)
+}
+
 pub fn Store.start(edit self) {
   if @collector.is_running() { fail Refusal.already_collecting }
   with Graph = edit @tables { @collector.start() }

@@ -13,6 +13,7 @@ table Table | root: Number {
   marks     | 5  // (id / marks_per_entry, 0) has a bit for each of those ids
   work      | 6  // (id, next target)
   state     | 7  // (0, piece) has a piece of the collector's state
+  contents  | 8  // (id, piece) has a piece of the object's contents
 }
 
 const marks_per_entry = 512
@@ -93,6 +94,9 @@ pub fn Tables.set_kind(edit self, id: Id, kind: Kind) {
   @write_object(id, Object { ..@object(id), kind })
 }
 
+pub fn Tables.contents(edit self, id: Id) -> List<u8> { @read_pieces(:contents, id) }
+pub fn Tables.set_contents(edit self, id: Id, bytes: [u8]) { @write_pieces(:contents, id, bytes) }
+
 pub fn Tables.find(edit self, name: Str) -> Id? {
   for id in @row(:names, name_hash(name)) {
     if @object(id).name == name { return id }
@@ -139,6 +143,12 @@ pub Tables is Graph {
     if @first_in_row(:objects, id, 0) is none { return }
     @remove_key(:names, (name_hash(@object(id).name), id))
     @clear_row(:objects, id)
+  }
+
+  fn remove_piece(edit self, id: Id) -> Bool {
+    piece = @first_in_row(:contents, id, 0) else return false
+    @remove_key(:contents, (id, piece))
+    true
   }
 
   fn first_target(edit self, from: Id, least: Id) -> Id? { @first_in_row(:links, from, least) }

@@ -20,6 +20,7 @@ table Pick | id: Id {
 type Change =
   | add_object(Pick)
   | remove_object(Pick)
+  | remove_piece(Pick)
   | add_link(Pick, Pick)
   | remove_link(Pick, Pick)
   | mark(Pick)
@@ -29,9 +30,11 @@ type Change =
 
 // Makes the change, and then asks every question that a Graph answers.
 fn answers_after(change: Change) -> Text {
+  var answers = ""
   match change {
     :add_object(pick) => Graph.add_object(pick.id, Object { kind: :style, name: pick.name })
     :remove_object(pick) => Graph.remove_object(pick.id)
+    :remove_piece(pick) => answers.add("{Graph.remove_piece(pick.id)}")
     :add_link(from, to) => Graph.add_link(from.id, to.id)
     :remove_link(from, to) => Graph.remove_link(from.id, to.id)
     :mark(pick) => Graph.mark(pick.id)
@@ -40,7 +43,7 @@ fn answers_after(change: Change) -> Text {
     :remove_work(pick) => Graph.remove_work(pick.id)
   }
 
-  var answers = "{[Graph.first_work()]}"
+  answers.add("{[Graph.first_work()]}")
   for a in Pick.all {
     answers.add("{(Graph.first_object(a.id), Graph.is_marked(a.id))}")
     for b in Pick.all {
@@ -54,6 +57,13 @@ fn answers_after(change: Change) -> Text {
 
 test "the paged tables answer as the plain graph does" (changes: List<Change>) {
   var tables = new_tables(), plain = PlainGraph {}
+  for pick in Pick.all {
+    tables.set_contents(pick.id, "x".repeat(600 * Int(pick)))
+    if pick != :a {
+      plain.pieces[pick.id] = (600 * Int(pick)).ceil_div(max_value_size)
+    }
+  }
+
   for change in changes {
     paged_answers = with Graph = edit tables { answers_after(change) }
     plain_answers = with Graph = edit plain { answers_after(change) }
