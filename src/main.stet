@@ -29,6 +29,7 @@ type Command =
   | why(name: Text)  // explain why an object was kept
   | list  // print every stored object
   | show(name: Text)  // print an object's links
+  | check  // read the whole store, and report any damage
 
 type Units = Size where it > 0, "has to be at least 1"
 
@@ -82,6 +83,10 @@ fn run(folder: Path, command: Command) {
     :why(name) => print(report.why(name, store.read(folder, (edit design) => design.why(name))))
     :list => print(store.read(folder, (edit design) => report.objects(design.objects())))
     :show(name) => print(store.read(folder, (edit design) => report.details(design.details(name))))
+    :check => {
+      store.read(folder, (edit design) => design.check())
+      print("ok\n")
+    }
   }
 }
 

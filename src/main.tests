@@ -1,5 +1,5 @@
 // These tests run the real main on a simulated machine.
-import server/scenarios { CommandResult, run_command }
+import server/scenarios { CommandResult, read_file_bytes, run_command, write_file }
 
 // Runs a command on the store, expects it to succeed, and returns what it printed.
 fn ok(command: Str, input: Str = "") -> Text {
@@ -29,10 +29,12 @@ const sample: List<Text> = [
 const live_objects = "screen home\nscreen settings\ncomponent card\ncomponent button\nstyle blue\n"
 const all_objects = live_objects + "component old-menu\ncomponent old-item\n"
 
+// Whatever the scene does, it has to leave the store in order.
 fn with_store(scene: fn()) {
   scenarios.run(main, autostart: false, () => {
     _ = ok("init")
     scene()
+    expect ok("check") == "ok\n"
   })
 }
 
@@ -229,5 +231,31 @@ test "large contents are freed over many steps, and never read in part" with sce
     expect_refusal("get photo", message)
     expect_refusal("put photo", message)
     expect ok("step --work 2") == "freed 1; collection 1 is finished\n"
+  })
+}
+
+test "damage to any page is reported, and nothing is freed because of it" with scenarios {
+  with_sample(() => {
+    good = read_file_bytes("db/pages") else panic("init makes the file")
+    number = each(0..9)
+    var bad = copy good
+    bad[number * page.page_size + 9] ^= 1
+    write_file("db/pages", bad)
+
+    message = "designgc: the store is damaged: page {number} doesn't match its checksum\n"
+    expect run_command("db check") == CommandResult { exit_code: 3, stderr: message }
+
+    // Only the header isn't needed for this collection.
+    collected = run_command("db collect")
+    if number == 0 {
+      expect collected == CommandResult { stdout: "freed 2; collection 1 is finished\n" }
+    } else {
+      expect collected == CommandResult { exit_code: 3, stderr: message }
+    }
+
+    var repaired = read_file_bytes("db/pages") else panic("init makes the file")
+    repaired[number * page.page_size + 9] ^= 1
+    write_file("db/pages", repaired)
+    expect ok("list") == if number == 0 { live_objects } else { all_objects }
   })
 }

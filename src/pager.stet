@@ -183,3 +183,18 @@ pub fn Pager.release(edit self, number: Number) -> Node {
   @put(0, :header(Header { ..header, first_free: number }))
   node
 }
+
+// Checks that each page but the header is either free or among `used`, and only once.
+pub fn Pager.check(edit self, used: [Number]) {
+  header = @header()
+  var numbers = copy used, free = header.first_free
+  while free != 0 and numbers.size < header.page_count {
+    numbers.push(free)
+    free = @next_free(free)
+  }
+
+  numbers.sort()
+  if numbers.size != header.page_count - 1 or any at, number in numbers { number != at + 1 } {
+    fail Damaged { what: "a page is lost, or used twice" }
+  }
+}

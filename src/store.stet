@@ -205,3 +205,11 @@ pub fn Store.why(edit self, name: Str) -> Reason {
 fn Store.is_doomed(edit self, id: Id) -> Bool {
   with Graph = edit @tables { @collector.is_doomed(id) }
 }
+
+// Fails with `Damaged` unless the whole store is in order.
+pub fn Store.check(edit self) {
+  @tables.check()
+  if @tables.ids().size != @collector.object_count() {
+    fail Damaged { what: "the freed count doesn't match the objects that are gone" }
+  }
+}

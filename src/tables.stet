@@ -1,6 +1,6 @@
 // The store's tables. Each is a B+ tree whose keys are pairs of numbers.
 import crc
-import ./graph { Graph, Id, Kind, Object, Work }
+import ./graph { Graph, Id, Kind, Object, Work, root }
 import ./page { Damaged, Key, Number, max_value_size }
 import ./pager { Pager }
 import ./tree
@@ -105,14 +105,10 @@ pub fn Tables.find(edit self, name: Str) -> Id? {
   none
 }
 
-pub fn Tables.ids(edit self) -> List<Id> {
-  var ids = List<Id>(), least: Id = 0
-  while @first_key(:objects, (least, 0)) is some((id, _)) {
-    ids.push(id)
-    least = id + 1
-  }
+fn Tables.keys(edit self, table: Table) -> List<Key> { tree.keys(edit @pager, table.root) }
 
-  ids
+pub fn Tables.ids(edit self) -> List<Id> {
+  @keys(:objects).filter(key => key.1 == 0).map(key => key.0)
 }
 
 pub fn Tables.targets(edit self, id: Id) -> List<Id> { @row(:links, id) }
@@ -194,4 +190,36 @@ pub Tables is Graph {
   }
 
   fn remove_work(edit self, id: Id) { @clear_row(:work, id) }
+}
+
+// Reads every page, and checks that the tables agree with each other.
+pub fn Tables.check(edit self) {
+  var used = List<Number>()
+  for table in Table.all { used.append(tree.check(edit @pager, table.root)) }
+  @pager.check(used)
+
+  ids = @ids()
+  var names = List<Key>(), screens = List<Id>()
+  for id in ids {
+    object = @object(id)
+    names.push((name_hash(object.name), id))
+    if object.kind is :screen { screens.push(id) }
+  }
+
+  if names.sorted() != @keys(:names) { fail Damaged { what: "the index of names is wrong" } }
+  if screens != @targets(root) { fail Damaged { what: "the list of screens is wrong" } }
+
+  links = @keys(:links)
+  if links.map(((from, to)) => (to, from)).sorted() != @keys(:backlinks) {
+    fail Damaged { what: "the links and the backlinks differ" }
+  }
+
+  stored = Set.of(ids)
+  if not links.all(((from, to)) => (from == root or stored.has(from)) and stored.has(to)) {
+    fail Damaged { what: "a link has lost one of its objects" }
+  }
+
+  if not @keys(:contents).all(((id, _)) => stored.has(id)) {
+    fail Damaged { what: "some contents belong to no object" }
+  }
 }

@@ -95,3 +95,33 @@ test "names with the same hash are told apart" {
   with Graph = edit tables { Graph.remove_object(1) }
   expect tables.find(first) is none and tables.find(second) == 2
 }
+
+table Mistake | what: Str {
+  lost_page   | "a page is lost, or used twice"
+  lost_name   | "the index of names is wrong"
+  lost_screen | "the list of screens is wrong"
+  half_a_link | "the links and the backlinks differ"
+  dangling    | "a link has lost one of its objects"
+  stray_piece | "some contents belong to no object"
+}
+
+test "check finds tables that disagree" {
+  var tables = new_tables()
+  with Graph = edit tables {
+    Graph.add_object(1, Object { kind: :screen, name: "home" })
+    Graph.add_link(root, 1)
+  }
+
+  tables.check()
+  mistake = each(Mistake.all)
+  match mistake {
+    :lost_page => _ = tables.pager.allocate(page.Node.new(0))
+    :lost_name => tables.clear_row(:names, name_hash("home"))
+    :lost_screen => tables.set_kind(1, :style)
+    :half_a_link => tables.add_key(:links, (1, 1))
+    :dangling => with Graph = edit tables { Graph.add_link(1, 2) }
+    :stray_piece => tables.set_contents(2, "x")
+  }
+
+  expect tables.check() fails Damaged { what: mistake.what }
+}

@@ -69,6 +69,17 @@ pub fn first_key(edit pager: Pager, root: Number, least: Key) -> Key? {
   }
 }
 
+pub fn keys(edit pager: Pager, root: Number) -> List<Key> {
+  var found = List<Key>(), next: Key? = least_key
+  while next is some(from) {
+    leaf = leaf_for(edit pager, root, from)
+    found.append(pager.read_node(leaf.number, node => node.keys()))
+    next = leaf.end
+  }
+
+  found
+}
+
 // Adds an entry, or replaces its value.
 pub fn put(edit pager: Pager, root: Number, key: Key, value: [u8]) {
   leaf = leaf_for(edit pager, root, key)

@@ -10,13 +10,14 @@ fn new_tree() -> Pager {
   pager.open("db")
 }
 
-fn keys(edit pages: Pager) -> List<Key> {
+fn keys_both_ways(edit pages: Pager) -> List<Key> {
   var found = List<Key>(), from = least_key
   while first_key(edit pages, root, from) is some(key) {
     found.push(key)
     from = (key.0, key.1 + 1)
   }
 
+  expect found == keys(edit pages, root)
   found
 }
 
@@ -48,7 +49,7 @@ test "a tree agrees with a Map, as it grows and shrinks" (seed: u32) {
 
     pages.commit()
     pages = pager.open("db")
-    expect keys(edit pages) == model.keys().sorted()
+    expect keys_both_ways(edit pages) == model.keys().sorted()
     for key, value in model { expect get(edit pages, root, key) == value }
     expect get(edit pages, root, (12, 0)) is none
     expect_no_lost_pages(edit pages)
@@ -65,17 +66,17 @@ test "a tree of three levels shrinks back to its root, in any order" {
   }
 
   expect pages.node(root).level == 2
-  expect keys(edit pages) == order.sorted()
+  expect keys_both_ways(edit pages) == order.sorted()
 
   for done, key in order {
     remove(edit pages, root, key)
     if done % 500 == 499 {
-      expect keys(edit pages) == order[done + 1..].sorted()
+      expect keys_both_ways(edit pages) == order[done + 1..].sorted()
       expect_no_lost_pages(edit pages)
     }
   }
 
-  expect check(edit pages, root) == [root] and keys(edit pages) == []
+  expect check(edit pages, root) == [root] and keys_both_ways(edit pages) == []
   expect_no_lost_pages(edit pages)
 }
 
