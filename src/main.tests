@@ -1,4 +1,6 @@
 // These tests run the real main on a simulated machine.
+import sim
+import tasks
 import server/scenarios { CommandResult, read_file_bytes, run_command, write_file }
 
 // Runs a command on the store, expects it to succeed, and returns what it printed.
@@ -257,5 +259,85 @@ test "damage to any page is reported, and nothing is freed because of it" with s
     repaired[number * page.page_size + 9] ^= 1
     write_file("db/pages", repaired)
     expect ok("list") == if number == 0 { live_objects } else { all_objects }
+  })
+}
+
+const reads: List<Text> = ["db status", "db list", "db show button", "db get card", "db check"]
+
+// `head_start` is how much of a collection is done first.
+table Interrupted | command: Str            | head_start: Int {
+  add             | "add style red button"  | 2
+  move            | "move button card home" | 2
+  retire          | "retire settings"       | 2
+  put             | "put card"              | 2
+  marking         | "step --work 4"         | 2
+  sweeping        | "step --work 100"       | 13
+}
+
+test "whatever fails, an edit or a step is whole or not made" with scenarios {
+  set_time_limit(120s)
+  with_sample(() => {
+    // These take several pages, so the sweep frees some, and a put makes the file grow.
+    _ = ok("put old-menu", "y".repeat(6000))
+    _ = ok("start")
+    chosen = each(Interrupted.all)
+    _ = ok("step --work {chosen.head_start}")
+    scenarios.check_all_or_nothing("db {chosen.command}", input: "x".repeat(6000), reads: reads)
+  })
+}
+
+test "whatever fails, a store is made whole or not at all" with scenarios {
+  scenarios.run(main, autostart: false, () => {
+    scenarios.check_all_or_nothing("db init", reads: ["db status", "db check"])
+  })
+}
+
+test "whatever fails, a collection beside a move frees just the garbage" with scenarios {
+  set_time_limit(120s)
+  with_sample(() => {
+    _ = ok("put old-menu", "y".repeat(6000))
+    _ = ok("start")
+    commands: List<Text> = ["db collect --work 8", "db move button card home"]
+    outcomes = simulate(() => tasks.map(commands, command => run_command(command)))
+    scenarios.power_loss()
+
+    if outcomes[1].exit_code == 0 { expect ok("show home") == "screen home\n  -> button\n" }
+    if outcomes[0].exit_code == 0 {
+      expect outcomes[0].stdout == "freed 2; collection 1 is finished\n"
+    } else {
+      _ = ok("step")
+    }
+
+    expect ok("list") == live_objects
+    expect ok("status") == status_text("collection 1 is finished", 5, 2, 2)
+  })
+}
+
+table Concurrent | command: Str {
+  add            | "add style red button"
+  move           | "move button card home"
+  step           | "step --work 100"
+  why            | "why blue"
+}
+
+test "two commands at once act as if one ran after the other" (
+  first: Concurrent,
+  second: Concurrent,
+) with scenarios {
+  set_time_limit(120s)
+  with_sample(() => {
+    _ = ok("start")
+    scenarios.check_concurrent("db {first.command}", "db {second.command}", reads: reads)
+  })
+}
+
+test "collectors that run at once count each object once" with scenarios {
+  with_sample(() => {
+    _ = ok("start")
+    outputs = simulate(only: [], () => tasks.map_index(3, _ => ok("collect --work 3")))
+    counts =
+      outputs.map(output => output.trim_prefix("freed ").cut(';').0.to_int() else panic("{output}"))
+    expect counts.sum() == 2
+    expect ok("list") == live_objects
   })
 }
