@@ -1,5 +1,5 @@
 #!/bin/sh
-# Tries the built program, $PROGRAM, on real files. It runs in an empty folder.
+# Runs README.md's example with the built program, $PROGRAM. It runs in an empty folder.
 set -eu
 
 # Runs a command on the store, and compares what it prints.
@@ -11,7 +11,26 @@ expect_output() {
 }
 
 expect_output '' init
-expect_output '' add screen home
-expect_output '' add component card home
+expect_output '' apply <<END
+add screen home
+add screen settings
+add component card settings
+add style blue card
+add component old-menu
+add component old-item old-menu
+link old-item old-menu
+END
+expect_output 'collection 1 is marking' start
+expect_output 'freed 0; collection 1 is marking' step --work 4
+expect_output '' move card settings home
+expect_output 'freed 2; collection 1 is finished' collect
+expect_output 'blue is kept: screen home -> card -> blue' why blue
 expect_output 'component card
+  -> blue
   <- home' show card
+
+# Contents come back byte for byte.
+head -c 3000000 /dev/urandom > picture
+expect_output '' put card < picture
+"$PROGRAM" db get card | cmp - picture
+expect_output ok check

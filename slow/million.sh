@@ -1,0 +1,10 @@
+#!/bin/sh
+# Runs test/large.sh on a million objects, which takes a few minutes. Set PROGRAM to the built
+# program's full path.
+set -eu
+
+script=$(cd "$(dirname "$0")/../test" && pwd)/large.sh
+folder=$(mktemp -d)
+trap 'rm -rf "$folder"' EXIT
+cd "$folder"
+sh "$script" 1000000
