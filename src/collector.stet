@@ -78,6 +78,14 @@ pub fn Collector.add_object(edit self, object: Object) -> Id {
 
 // Adds or removes a link between two stored objects, or from the root to one.
 pub fn Collector.set_link(self, from: Id, to: Id, is_linked: Bool) {
+  // It only writes through the two functions that guarantees.stet proves safe for any arguments.
+  claim never uses Graph except [
+    Graph.first_source,
+    Graph.is_marked,
+    Collector.follow,
+    Collector.set_link_if_kept,
+  ]
+
   @hurry_marking(from)
   @hurry_marking(to)
   @set_link_if_kept(from, to, is_linked)

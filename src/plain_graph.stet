@@ -11,7 +11,13 @@ pub data PlainGraph {
 }
 
 pub PlainGraph is Graph {
-  fn first_object(self, least: Id) -> Id? { @objects.keys().filter(id => id >= least).min() }
+  fn first_object(self, least: Id) -> Id? {
+    claim if result is some(first) { @objects.has(first) and first >= least }
+    claim every id in @objects { id < least or (result is some(first) and first <= id) }
+
+    @objects.keys().filter(id => id >= least).min()
+  }
+
   fn add_object(edit self, id: Id, _object: Object) { @objects.add(id) }
   fn remove_object(edit self, id: Id) { @objects.swap_remove(id) }
 
@@ -22,10 +28,20 @@ pub PlainGraph is Graph {
   }
 
   fn first_target(self, from: Id, least: Id) -> Id? {
+    claim if result is some(first) { @links.has((from, first)) and first >= least }
+    claim every (source, to) in @links {
+      source != from or to < least or (result is some(first) and first <= to)
+    }
+
     @links.keys().filter(link => link.0 == from and link.1 >= least).map(link => link.1).min()
   }
 
   fn first_source(self, to: Id, least: Id) -> Id? {
+    claim if result is some(first) { @links.has((first, to)) and first >= least }
+    claim every (from, target) in @links {
+      target != to or from < least or (result is some(first) and first <= from)
+    }
+
     @links.keys().filter(link => link.1 == to and link.0 >= least).map(link => link.0).min()
   }
 
