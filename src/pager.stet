@@ -21,6 +21,9 @@ pub type Pager {
 
 // Makes a store whose pages 1 to `root_count` are empty leaves. It fails if there's one already.
 pub fn create(folder: Path, root_count: Size) {
+  // A journal that has lost its store would be taken for this one's.
+  if io.exists("{folder}/journal") { fail io.error("{folder}/journal", :exists) }
+
   var bytes = page.encode(0, :header(Header { page_count: root_count + 1, first_free: 0 }))
   for number in 1..=root_count { bytes.append(page.encode(number, :node(Node.new(0)))) }
   io.make_folders(folder)

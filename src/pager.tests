@@ -34,6 +34,11 @@ test "a store isn't created over another" {
   expect create("db", 2) fails io.Error { reason: :exists, .. }
 }
 
+test "a store isn't created beside another's journal" {
+  Fs.files["db/journal"] = encode_journal(2, Map())
+  expect create("db", 1) fails io.Error { reason: :exists, .. }
+}
+
 test "freed pages are used before the file grows" {
   create("db", 1)
   change(5)
