@@ -14,7 +14,7 @@ data Options { store: cli.File, command: Command }
 
 type Command =
   | init  // make an empty store in the folder STORE
-  | add(kind: Kind, name: Text, from: Text?)  // add an object, with a link to it from FROM
+  | add(kind: Kind, name: Text, from: Text?)  // add a screen, component or style, linked from FROM
   | link(from: Text, to: Text)  // add a link
   | unlink(from: Text, to: Text)  // remove a link
   | move(name: Text, from: Text, to: Text)  // replace FROM's link to NAME with one from TO
@@ -31,7 +31,7 @@ type Command =
   | show(name: Text)  // print an object's links
   | check  // read the whole store, and report any damage
 
-type Units = Size where it > 0, "has to be at least 1"
+type Units = Int where it >= 1
 
 data Pace {
   work: Units = 1000,  // the most links, objects and kilobytes of contents that a step deals with

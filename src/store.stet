@@ -137,7 +137,7 @@ pub fn Store.start(edit self) {
 }
 
 // Does up to `units` of the running collection's work, and returns how many objects that freed.
-pub fn Store.step(edit self, units: Size) -> Int {
+pub fn Store.step(edit self, units: Int) -> Int {
   before = @collector.total_freed
   with Graph = edit @tables {
     for _ in 0..units {
@@ -152,7 +152,7 @@ pub fn Store.step(edit self, units: Size) -> Int {
 // Finishes the running collection, or else a new one, and returns its number and how many objects
 // this call freed. Each step is its own transaction, so other commands run in between. They may
 // even finish this collection and start the next, which is then left alone.
-pub fn collect(folder: Path, units: Size) -> (Size, Int) {
+pub fn collect(folder: Path, units: Int) -> (Size, Int) {
   number = change(folder, (edit store) => {
     if not store.collector.is_running() { store.start() }
     store.collector.collections
