@@ -19,3 +19,19 @@
    that run at the same time take turns.
 6. When I ask why an object was kept, I get a chain of links that really leads to it from a screen.
 7. A damaged page is reported, and never acted on.
+
+## Other rules
+- A name is unique in the store, and is compared byte for byte. It can't be blank or have control
+  characters. It's free again once its object has been freed.
+- Names are printed as a shell would need them quoted. `apply` reads them the same way, and skips
+  blank lines and `#` comments.
+- One object has at most one link to another, and may link to itself or to a screen. Adding a link
+  that's there does nothing. Removing or moving one that isn't there is refused.
+- An object that's added, or loses its last link, during a collection lasts until the next one.
+- Until the sweep gets to it, garbage still appears in `list` and `show`, perhaps with some links
+  gone. `get` and `put` refuse it from the start of the collection.
+- `start` is refused while a collection is running, and `step` does nothing when none is.
+- `step` and `collect` print what that command freed. `status` has the whole collection's count.
+- `list` and `show` print objects in the order that they were added.
+- Only `init` makes a store, and never over an existing one. Every command needs permission to write
+  to it, and waits for its turn for as long as that takes.
