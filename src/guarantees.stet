@@ -1,6 +1,7 @@
 // What's proved about the collector. Each function here runs one of its real operations on a
 // PlainGraph. A new store is sound and every operation keeps it so, so the claims hold after any
 // mix of edits and units of work.
+import ./audit
 import ./collector { Collector, Doomed }
 import ./graph { Graph, Id, Object, root }
 import ./plain_graph { PlainGraph }
@@ -36,7 +37,9 @@ spec fn has_tidy_marks(graph: PlainGraph, state: Collector) -> Bool {
 
 // A link from a safe object to an unsafe one is still ahead on the work list.
 spec fn misses_no_link(graph: PlainGraph, state: Collector) -> Bool {
-  every id, _ in graph.work { state.phase is :marking and is_safe(graph, state, id) }
+  every id, _ in graph.work {
+    state.phase is :marking and (id == root or graph.marks.has(id))
+  }
     and every (from, to) in graph.links {
       if is_safe(graph, state, from) and not is_safe(graph, state, to) {
         graph.work.get(from) is some(next_target) and next_target <= to
@@ -52,6 +55,11 @@ pub spec fn is_sound(graph: PlainGraph, state: Collector) -> Bool {
 }
 
 pub proof fn a_new_store_is_sound() { claim is_sound(PlainGraph {}, Collector.new()) }
+
+// `check` finds a fault in a store exactly if the proofs here don't apply to it.
+pub proof fn the_audit_tests_soundness(graph: PlainGraph, state: Collector) {
+  claim (audit.find_fault(graph, state) is none) == is_sound(graph, state)
+}
 
 // A chain of links from the root, whose first link therefore leads to a screen.
 pub spec data Route { ids: List<Id> }

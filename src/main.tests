@@ -262,6 +262,24 @@ test "damage to any page is reported, and nothing is freed because of it" with s
   })
 }
 
+test "check notices marks or a work list from before a step" with scenarios {
+  with_store(() => {
+    _ = ok("apply", "add screen home\nadd component card home\nadd style blue card\nadd style junk")
+    _ = ok("start")
+    before = read_file_bytes("db/pages") else panic("init makes the file")
+    _ = ok("step --work 4")
+    good = read_file_bytes("db/pages") else panic("init makes the file")
+
+    number = each(5, 6)
+    var bad = copy good
+    (from, to) = (number * page.page_size, (number + 1) * page.page_size)
+    bad[from..to].copy_from(before[from..to])
+    write_file("db/pages", bad)
+    expect run_command("db check").exit_code == 3
+    write_file("db/pages", good)
+  })
+}
+
 const reads: List<Text> = ["db status", "db list", "db show button", "db get card", "db check"]
 
 // `head_start` is how much of a collection is done first.

@@ -1,5 +1,6 @@
-// A slow and obvious Graph in memory. The tool doesn't use it. The collector is tested and proved
-// on it, and the paged tables are tested to give the same answers.
+// A slow and obvious Graph in memory. The collector is tested and proved on it, and the paged
+// tables are tested to give the same answers. The tool only uses it for the copy that `check`
+// audits.
 import ./graph { Graph, Id, Object, Work }
 
 pub data PlainGraph {

@@ -1,6 +1,7 @@
 // A design file, in its user's terms: objects have names, and edits can be refused.
 import bytes
 import shlex
+import ./audit
 import ./collector { Collector, Doomed }
 import ./graph { Graph, Id, Kind, Object, root }
 import ./page { Damaged }
@@ -209,7 +210,7 @@ fn Store.is_doomed(edit self, id: Id) -> Bool {
 // Fails with `Damaged` unless the whole store is in order.
 pub fn Store.check(edit self) {
   @tables.check()
-  if @tables.ids().size != @collector.object_count() {
-    fail Damaged { what: "the freed count doesn't match the objects that are gone" }
+  if audit.find_fault(@tables.plain_graph(), @collector) is some(fault) {
+    fail Damaged { what: fault.what }
   }
 }

@@ -3,6 +3,7 @@ import crc
 import ./graph { Graph, Id, Kind, Object, Work, root }
 import ./page { Damaged, Key, Number, max_value_size }
 import ./pager { Pager }
+import ./plain_graph { PlainGraph }
 import ./tree
 
 table Table | root: Number {
@@ -126,6 +127,7 @@ fn Tables.mark_bits(edit self, id: Id) -> List<u8> {
 
 fn mark_byte(id: Id) -> Int { id % marks_per_entry / 8 }
 fn mark_mask(id: Id) -> u8 { u8(1) << (id % 8) }
+fn has_mark(bits: [u8], id: Id) -> Bool { (bits[mark_byte(id)] & mark_mask(id)) != 0 }
 
 pub Tables is Graph {
   fn first_object(edit self, least: Id) -> Id? { (try @first_key(:objects, (least, 0))).0 }
@@ -161,7 +163,7 @@ pub Tables is Graph {
     @remove_key(:backlinks, (to, from))
   }
 
-  fn is_marked(edit self, id: Id) -> Bool { (@mark_bits(id)[mark_byte(id)] & mark_mask(id)) != 0 }
+  fn is_marked(edit self, id: Id) -> Bool { has_mark(@mark_bits(id), id) }
 
   fn mark(edit self, id: Id) {
     var bits = @mark_bits(id)
@@ -190,6 +192,40 @@ pub Tables is Graph {
   }
 
   fn remove_work(edit self, id: Id) { @clear_row(:work, id) }
+}
+
+fn Tables.marks(edit self) -> Set<Id> {
+  var marked = Set<Id>()
+  for (entry, _) in @keys(:marks) {
+    first = entry * marks_per_entry
+    bits = @mark_bits(first)
+    for id in first..first + marks_per_entry {
+      if has_mark(bits, id) { marked.add(id) }
+    }
+  }
+
+  marked
+}
+
+// Copies all that the collector can see into memory.
+pub fn Tables.plain_graph(edit self) -> PlainGraph {
+  var pieces = Map<Id, Size>(), work = Map<Id, Id>()
+  for (id, _) in @keys(:contents) { pieces.get_or_insert(id, 0) += 1 }
+  for (id, next_target) in @keys(:work) {
+    if work.has(id) {
+      fail Damaged { what: "object {id} is on the work list twice" }
+    }
+
+    work[id] = next_target
+  }
+
+  PlainGraph {
+    objects: Set.of(@ids()),
+    pieces,
+    links: Set.of(@keys(:links)),
+    marks: @marks(),
+    work,
+  }
 }
 
 // Reads every page, and checks that the tables agree with each other.

@@ -1,5 +1,4 @@
 import system { FakeDisk }
-import ./plain_graph { PlainGraph }
 
 with Fs, Disk, FileInfo, FileControl = FakeDisk.new()
 
@@ -68,6 +67,7 @@ test "the paged tables answer as the plain graph does" (changes: List<Change>) {
     paged_answers = with Graph = edit tables { answers_after(change) }
     plain_answers = with Graph = edit plain { answers_after(change) }
     expect paged_answers == plain_answers
+    expect tables.plain_graph() == plain
   }
 }
 
@@ -124,4 +124,10 @@ test "check finds tables that disagree" {
   }
 
   expect tables.check() fails Damaged { what: mistake.what }
+}
+
+test "an object that's on the work list twice is reported" {
+  var tables = new_tables()
+  for next_target in [2, 5] { tables.add_key(:work, (1, next_target)) }
+  expect tables.plain_graph() fails Damaged { what: "object 1 is on the work list twice" }
 }
