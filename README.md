@@ -55,6 +55,9 @@ It's 3 if a file can't be used or is damaged. The change may then have been save
 ## How it works
 - The file `pages` has 4 KB pages with checksums. They hold B+ trees of the objects, their links in
   both directions, the marks and the work list. Freed pages are reused, so the file never shrinks.
+- A ledger in the same file has the checksum that each page was last committed with, and the header
+  has the ledger's. So a page that's left over from another commit is reported as damage. A store
+  that's put back whole is just an earlier store, and can't be told from one.
 - Each edit or step is saved as the file `journal` before any page is overwritten. A journal that's
   left by a crash is part of the store, so copy the whole folder.
 - During marking, an edit first marks both ends of its link. It searches backward from an unmarked

@@ -236,47 +236,86 @@ test "large contents are freed over many steps, and never read in part" with sce
   })
 }
 
+fn pages_file() -> List<u8> {
+  read_file_bytes("db/pages") else panic("init makes the file")
+}
+
+fn damage_report(what: Str) -> CommandResult {
+  CommandResult { exit_code: 3, stderr: "designgc: the store is damaged: {what}\n" }
+}
+
 test "damage to any page is reported, and nothing is freed because of it" with scenarios {
   with_sample(() => {
-    good = read_file_bytes("db/pages") else panic("init makes the file")
-    number = each(0..9)
+    good = pages_file()
+    number = each(0..10)
     var bad = copy good
     bad[number * page.page_size + 9] ^= 1
     write_file("db/pages", bad)
 
-    message = "designgc: the store is damaged: page {number} doesn't match its checksum\n"
-    expect run_command("db check") == CommandResult { exit_code: 3, stderr: message }
+    reported = damage_report("page {number} doesn't match its checksum")
+    expect run_command("db check") == reported
+    expect run_command("db collect") == reported
 
-    // Only the header isn't needed for this collection.
-    collected = run_command("db collect")
-    if number == 0 {
-      expect collected == CommandResult { stdout: "freed 2; collection 1 is finished\n" }
-    } else {
-      expect collected == CommandResult { exit_code: 3, stderr: message }
-    }
-
-    var repaired = read_file_bytes("db/pages") else panic("init makes the file")
+    var repaired = pages_file()
     repaired[number * page.page_size + 9] ^= 1
     write_file("db/pages", repaired)
-    expect ok("list") == if number == 0 { live_objects } else { all_objects }
+    expect ok("list") == all_objects
   })
 }
 
-test "check notices marks or a work list from before a step" with scenarios {
+// Replaces one page of the store with the one in `source`.
+fn put_back(number: Int, source: [u8]) {
+  var file = pages_file()
+  (from, to) = (number * page.page_size, (number + 1) * page.page_size)
+  file[from..to].copy_from(source[from..to])
+  write_file("db/pages", file)
+}
+
+fn stale_report(number: Int) -> CommandResult {
+  damage_report("page {number} is older or newer than the rest of the store")
+}
+
+test "a page from before a step is reported, and nothing is freed because of it" with scenarios {
   with_store(() => {
     _ = ok("apply", "add screen home\nadd component card home\nadd style blue card\nadd style junk")
     _ = ok("start")
-    before = read_file_bytes("db/pages") else panic("init makes the file")
+    before = pages_file()
     _ = ok("step --work 4")
-    good = read_file_bytes("db/pages") else panic("init makes the file")
+    after = pages_file()
 
-    number = each(5, 6)
-    var bad = copy good
-    (from, to) = (number * page.page_size, (number + 1) * page.page_size)
-    bad[from..to].copy_from(before[from..to])
-    write_file("db/pages", bad)
-    expect run_command("db check").exit_code == 3
-    write_file("db/pages", good)
+    // The step wrote the header, the marks, the work list and the ledger. An old header is noticed
+    // when the ledger doesn't match it.
+    (number, noticed) = each((0, 9), (5, 5), (6, 6), (9, 9))
+    put_back(number, before)
+    damaged = pages_file()
+    expect run_command("db check") == stale_report(noticed)
+    expect run_command("db collect") == stale_report(noticed)
+    expect pages_file() == damaged
+
+    put_back(number, after)
+    expect ok("collect") == "freed 1; collection 1 is finished\n"
+    expect ok("list") == "screen home\ncomponent card\nstyle blue\n"
+  })
+}
+
+// The sample, four units into its first collection, as a build with no ledger left it.
+const old_store: [u8] = embed "golden/before-the-ledger.pages"
+
+test "a store from before the ledger still works, and is protected from its next change"
+    with scenarios {
+  with_store(() => {
+    write_file("db/pages", old_store)
+    expect ok("check") == "ok\n" and ok("list") == all_objects
+    _ = ok("step --work 4")
+    after = pages_file()
+
+    number = each(0, 5, 6)
+    put_back(number, old_store)
+    expect run_command("db collect") == stale_report(number)
+
+    put_back(number, after)
+    expect ok("collect") == "freed 2; collection 1 is finished\n"
+    expect ok("list") == live_objects
   })
 }
 

@@ -20,13 +20,31 @@ pub type Number = Size
 pub type Key = (Size, Size)
 
 // Page 0. It's never free, so a `first_free` or a `free` link of 0 ends the list of free pages.
-pub data Header { page_count: Number, first_free: Number }
+// Stores from before there was a ledger have zeros in its place, which read as none.
+pub data Header { page_count: Number, first_free: Number, ledger: Seal? }
+
+// Where a sheet of the ledger is, and the checksum that it has to have.
+pub data Seal { number: Number, checksum: u32 } where number > 0
+
+// These fill a page, even if every seal has the longest number.
+pub const pages_per_sheet = 896
+pub const children_per_sheet = 32
+
+// One page of the ledger, which ledger.stet describes.
+pub data Sheet { checksums: List<u32>, children: List<Seal?> }
+
+pub fn Sheet.new() -> Sheet {
+  Sheet {
+    checksums: List.filled(pages_per_sheet, u32(0)),
+    children: List.filled<Seal?>(children_per_sheet, none),
+  }
+}
 
 // A node of a B+ tree. Level 0 is a leaf. Its entries stay in their disk layout, in key order: two
 // numbers for the key, one for the value's size, and the value. `starts` says where each begins.
 pub type Node { pub readonly level: u8, bytes: List<u8> = [], starts: List<u16> = [] }
 
-pub type Page = header(Header) | node(Node) | free(next: Number)
+pub type Page = header(Header) | node(Node) | free(next: Number) | sheet(Sheet)
 
 // The files don't hold what this program wrote.
 pub data Damaged { what: Text }
@@ -120,6 +138,19 @@ fn checksum(number: Number, body: [u8]) -> u32 {
   crc.crc32c(crc.crc32c(0, u64(number).le_bytes()), body)
 }
 
+pub fn stored_checksum(bytes: [u8]) -> u32 { bytes.load_le32(0) }
+pub fn checksum_of(number: Number, page: Page) -> u32 { stored_checksum(encode(number, page)) }
+
+fn put_seal(edit bytes: List<u8>, seal: Seal?) {
+  leb128.put(edit bytes, u64(seal?.number else 0))
+  bytes.put_le32(seal?.checksum else 0)
+}
+
+fn parse_seal(edit input: cursor.Cursor) -> Seal? {
+  (number, sum) = (input.varint_size(), input.le32())
+  if number == 0 { none } else { Seal { number, checksum: sum } }
+}
+
 pub fn encode(number: Number, page: Page) -> List<u8> {
   var bytes = List.filled(checksum_size, u8(0))
   match page {
@@ -128,6 +159,7 @@ pub fn encode(number: Number, page: Page) -> List<u8> {
       bytes.extend(signature)
       leb128.put(edit bytes, u64(header.page_count))
       leb128.put(edit bytes, u64(header.first_free))
+      put_seal(edit bytes, header.ledger)
     }
     :node(node) => {
       bytes.extend(['N', node.level])
@@ -138,6 +170,11 @@ pub fn encode(number: Number, page: Page) -> List<u8> {
       bytes.push('F')
       leb128.put(edit bytes, u64(next))
     }
+    :sheet(sheet) => {
+      bytes.push('L')
+      for sum in sheet.checksums { bytes.put_le32(sum) }
+      for seal in sheet.children { put_seal(edit bytes, seal) }
+    }
   }
 
   if bytes.size > page_size { panic("a node has to be split before it's saved") }
@@ -147,7 +184,7 @@ pub fn encode(number: Number, page: Page) -> List<u8> {
 }
 
 pub fn decode(number: Number, bytes: [u8]) -> Page {
-  if bytes.size != page_size or bytes.load_le32(0) != checksum(number, bytes[checksum_size..]) {
+  if bytes.size != page_size or stored_checksum(bytes) != checksum(number, bytes[checksum_size..]) {
     fail Damaged { what: "page {number} doesn't match its checksum" }
   }
 
@@ -160,10 +197,18 @@ fn parse(body: [u8]) -> Page? {
   match input.u8() {
     'H' => {
       if input.bytes(signature.size) != signature.bytes { return none }
-      :header(Header { page_count: input.varint_size(), first_free: input.varint_size() })
+      :header(Header {
+        page_count: input.varint_size(),
+        first_free: input.varint_size(),
+        ledger: parse_seal(edit input),
+      })
     }
     'N' => :node(try parse_node(edit input))
     'F' => :free(input.varint_size())
+    'L' => :sheet(Sheet {
+      checksums: List.filled_by(pages_per_sheet, _ => input.le32()),
+      children: List.filled_by(children_per_sheet, _ => parse_seal(edit input)),
+    })
     else => none
   }
 }

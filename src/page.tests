@@ -24,6 +24,14 @@ test "a header and a free page read back" (header: Header, next: Number) {
   expect decode(9, encode(9, :free(next))) == :free(next)
 }
 
+test "a sheet reads back, and fits with the longest numbers" (sum: u32, seal: Seal?, at: u16) {
+  longest = some(Seal { number: 1 << 56, checksum: sum })
+  var sheet = Sheet { ..Sheet.new(), children: List.filled(children_per_sheet, longest) }
+  sheet.checksums[Int(at) % pages_per_sheet] = sum
+  sheet.children[Int(at) % children_per_sheet] = seal
+  expect decode(9, encode(9, :sheet(sheet))) == :sheet(sheet)
+}
+
 test "a node that's exactly full fits in its page" {
   items = List.filled_by(5, i => (Key((i, 0)), u16(if i < 4 { 1000 } else { 69 })))
   node = node_of(0, items, node_capacity)

@@ -4,9 +4,13 @@
 // in place in the file `pages`, and then removes the journal. Saving the journal is what commits
 // them. If `open` finds one, it takes those pages as changed again, so reading a store never writes
 // to it, and the next commit finishes the interrupted one.
+part ledger
+
 import crc
 import io
-import ./page { Damaged, Header, Node, Number, Page, page_size }
+import ./page {
+  Damaged, Header, Node, Number, Page, Seal, Sheet, children_per_sheet, page_size, pages_per_sheet,
+}
 
 const max_cached_pages = 4096
 
@@ -17,6 +21,8 @@ pub type Pager {
   settled_count: Number,
   changed: Map<Number, Page>,
   cached: Map<Number, Page> = Map(),
+  // The ledger's sheets that have been read, by their place in it.
+  sheets: Map<Size, Sheet> = Map(),
 }
 
 // Makes a store whose pages 1 to `root_count` are empty leaves. It fails if there's one already.
@@ -24,10 +30,15 @@ pub fn create(folder: Path, root_count: Size) {
   // A journal that has lost its store would be taken for this one's.
   if io.exists("{folder}/journal") { fail io.error("{folder}/journal", :exists) }
 
-  var bytes = page.encode(0, :header(Header { page_count: root_count + 1, first_free: 0 }))
-  for number in 1..=root_count { bytes.append(page.encode(number, :node(Node.new(0)))) }
+  leaves = List.filled_by(root_count, at => page.encode(at + 1, :node(Node.new(0))))
+  var sheet = Sheet.new()
+  for at, leaf in leaves { sheet.checksums[at + 1] = page.stored_checksum(leaf) }
+  last = root_count + 1
+  ledger = page.encode(last, :sheet(sheet))
+  seal = Seal { number: last, checksum: page.stored_checksum(ledger) }
+  header = page.encode(0, :header(Header { page_count: last + 1, first_free: 0, ledger: seal }))
   io.make_folders(folder)
-  io.save_new("{folder}/pages", bytes)
+  io.save_new("{folder}/pages", header + leaves.join([]) + ledger)
 }
 
 // Waits for its turn, and has the store to itself until the Pager is dropped.
@@ -92,6 +103,8 @@ pub fn Pager.commit(take self) {
 
   if @changed.is_empty() { return }
 
+  @update_ledger()
+
   // A journal that `open` found is saved again too, since its writer may have died before the sync.
   journal = encode_journal(@settled_count, @changed)
   io.save("{@folder}/journal", journal)
@@ -106,14 +119,31 @@ pub fn Pager.commit(take self) {
   io.remove("{@folder}/journal", durable: false)
 }
 
-fn Pager.load(self, number: Number) -> Page {
-  bytes = if number < @settled_count {
+fn out_of_step(number: Number) -> Damaged {
+  Damaged { what: "page {number} is older or newer than the rest of the store" }
+}
+
+// Reads a page from the file, which has to have the version with this checksum.
+fn Pager.load_version(self, number: Number, checksum: u32?) -> Page {
+  found = if number < @settled_count {
     @file.read_exact(number * page_size, page_size)
   } else {
     none
   }
 
-  page.decode(number, bytes else fail Damaged { what: "page {number} is missing" })
+  bytes = found else fail Damaged { what: "page {number} is missing" }
+  contents = page.decode(number, bytes)
+  if checksum is some(sum) and sum != page.stored_checksum(bytes) { fail out_of_step(number) }
+  contents
+}
+
+fn Pager.load(edit self, number: Number) -> Page fails Damaged | io.Error {
+  if number != 0 { return @load_version(number, @committed_checksum(number)) }
+
+  // A header from before the store had a ledger would turn it off. The file has grown since then.
+  contents = @load_version(0, none)
+  if contents is :header(header) and header.page_count < @settled_count { fail out_of_step(0) }
+  contents
 }
 
 // Only for reading, since a change to a cached page would never be saved.
@@ -163,17 +193,24 @@ fn Pager.put(edit self, number: Number, take contents: Page) {
   @changed[number] = contents
 }
 
+// Adds a page at the end of the file, and returns its number.
+fn Pager.grow(edit self) -> Number {
+  header = @header()
+  @put(0, :header(Header { ..header, page_count: header.page_count + 1 }))
+  header.page_count
+}
+
+// Takes a page off the list of free ones, and returns its number.
+fn Pager.reuse(edit self) -> Number? {
+  header = @header()
+  if header.first_free == 0 { return none }
+  @put(0, :header(Header { ..header, first_free: @next_free(header.first_free) }))
+  header.first_free
+}
+
 // Puts the node in a free page. The file only grows if there's none.
 pub fn Pager.allocate(edit self, take node: Node) -> Number {
-  var header = @header(), number = header.first_free
-  if number == 0 {
-    number = header.page_count
-    header.page_count += 1
-  } else {
-    header.first_free = @next_free(number)
-  }
-
-  @put(0, :header(header))
+  number = @reuse() else @grow()
   @put(number, :node(node))
   number
 }
@@ -187,10 +224,10 @@ pub fn Pager.release(edit self, number: Number) -> Node {
   node
 }
 
-// Checks that each page but the header is either free or among `used`, and only once.
+// Checks that each page but the header is free, the ledger's or among `used`, and only once.
 pub fn Pager.check(edit self, used: [Number]) {
   header = @header()
-  var numbers = copy used, free = header.first_free
+  var numbers = @ledger_pages() + used, free = header.first_free
   while free != 0 and numbers.size < header.page_count {
     numbers.push(free)
     free = @next_free(free)

@@ -5,10 +5,12 @@ with Fs, Disk, FileInfo, FileControl = FakeDisk.new()
 // The tests tell nodes apart by their levels.
 fn node(level: u8) -> Node { Node.new(level) }
 
+// Reads every page but the header and the ledger's.
 fn levels() -> List<u8> {
   var pager = open("db")
-  count = pager.header().page_count
-  List.filled_by(count - 1, i => pager.node(i + 1).level)
+  ledger = pager.ledger_pages()
+  all = List.filled_by(pager.header().page_count - 1, i => Number(i + 1))
+  all.filter(number => not ledger.has(number)).map(number => pager.node(number).level)
 }
 
 // Changes one page in place, and adds two.
@@ -43,8 +45,8 @@ test "freed pages are used before the file grows" {
   create("db", 1)
   change(5)
   var pager = open("db")
-  expect pager.release(2) == node(5) and pager.release(3) == node(5)
-  expect pager.node(2) fails Damaged { what: "page 2 is of the wrong kind" }
+  expect pager.release(3) == node(5) and pager.release(4) == node(5)
+  expect pager.node(3) fails Damaged { what: "page 3 is of the wrong kind" }
   pager.commit()
   change(6)
   expect levels() == [6, 6, 6]
@@ -77,7 +79,7 @@ test "the commit after a failed one keeps its pages through a power cut" {
 
 test "a journal overrides a torn page, and is refused if it's damaged itself" {
   create("db", 1)
-  var journal = encode_journal(2, Map.of_pairs([(Number(1), Page.node(node(7)))]))
+  var journal = encode_journal(3, Map.of_pairs([(Number(1), Page.node(node(7)))]))
   Fs.files["db/pages"][page_size + 9] ^= 1
   Fs.files["db/journal"] = journal
   expect levels() == [7]
@@ -89,6 +91,86 @@ test "a journal overrides a torn page, and is refused if it's damaged itself" {
 
 test "a file that was cut short is noticed" {
   create("db", 2)
-  Fs.files["db/pages"].truncate(3 * page_size - 1)
-  expect levels() fails Damaged { what: "page 2 is missing" }
+  Fs.files["db/pages"].truncate(4 * page_size - 1)
+  expect levels() fails Damaged { what: "page 3 is missing" }
+}
+
+fn put_back(number: Number, earlier: [u8]) {
+  (from, to) = (number * page_size, (number + 1) * page_size)
+  Fs.files["db/pages"][from..to].copy_from(earlier[from..to])
+}
+
+test "pages of two commits are never read together, even under different sheets" {
+  create("db", 1)
+  var pager = open("db")
+  for _ in 0..2 * pages_per_sheet { _ = pager.allocate(node(1)) }
+  pager.commit()
+  earlier = copy Fs.files["db/pages"]
+
+  nodes: List<Number> = [1, pages_per_sheet, 2 * pages_per_sheet]
+  pager = open("db")
+  for number in nodes { pager.node_to_change(number) = node(2) }
+  written = pager.ledger_pages() + nodes + [0]
+  pager.commit()
+  later = copy Fs.files["db/pages"]
+  expect written.size == 7
+
+  all_lost = (1 << written.size) - 1
+  for lost in 0..=all_lost {
+    for at, number in written {
+      put_back(number, if ((lost >> at) & 1) == 1 { earlier } else { later })
+    }
+
+    var reader = open("db")
+    found = nodes.map(number => reader.node(number).level) catch Damaged(_) { List<u8>() }
+    expected: List<u8> = if lost == 0 {
+      [2, 2, 2]
+    } else if lost == all_lost {
+      [0, 1, 1]
+    } else {
+      []
+    }
+
+    expect found == expected
+  }
+}
+
+test "a sheet that's three levels down is found again, and so is its lost write" {
+  create("db", 1)
+  far = (children_per_sheet + 2) * pages_per_sheet
+  var pager = open("db")
+
+  // The pages in between are never written.
+  pager.put(0, :header(Header { ..pager.header(), page_count: far }))
+  expect pager.allocate(node(1)) == far
+  pager.commit()
+  pager = open("db")
+  expect pager.ledger_pages() == [2, far + 2, far + 1]
+  expect pager.node(far) == node(1)
+  _ = take pager
+
+  Fs.files["db/pages"][far * page_size..(far + 1) * page_size].copy_from(
+    page.encode(far, :node(node(0)))
+  )
+  pager = open("db")
+  expect pager.node(far) fails Damaged {
+    what: "page {far} is older or newer than the rest of the store",
+  }
+}
+
+test "a free page from an earlier commit isn't used" {
+  create("db", 1)
+  change(5)
+  var pager = open("db")
+  _ = pager.release(3)
+  pager.commit()
+  earlier = copy Fs.files["db/pages"]
+  change(6)
+  pager = open("db")
+  for number in [Number(4), 3] { _ = pager.release(number) }
+  pager.commit()
+
+  // This version of the page would end the list early.
+  put_back(3, earlier)
+  expect change(7) fails Damaged { what: "page 3 is older or newer than the rest of the store" }
 }

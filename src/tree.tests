@@ -21,9 +21,12 @@ fn keys_both_ways(edit pages: Pager) -> List<Key> {
   found
 }
 
-// Each page but the header is in the tree or on the free list, and only once.
+// A tree of up to 895 pages has one page of ledger, which comes after its root.
+const ledger = 2
+
+// Each other page but the header is in the tree or on the free list, and only once.
 fn expect_no_lost_pages(edit pages: Pager) {
-  var numbers = check(edit pages, root), free = pages.header().first_free
+  var numbers = check(edit pages, root) + [ledger], free = pages.header().first_free
   while free != 0 {
     numbers.push(free)
     free = pages.next_free(free)
@@ -97,5 +100,5 @@ test "a key that's in the wrong leaf is reported" {
   leaf.put((7, 0), [])
   leaves = [0, 1].map(_ => pages.allocate(leaf))
   make_root_a_branch(edit pages, [(least_key, leaves[0]), ((5, 0), leaves[1])])
-  expect check(edit pages, root) fails Damaged { what: "page 2 doesn't fit its tree" }
+  expect check(edit pages, root) fails Damaged { what: "page 3 doesn't fit its tree" }
 }
