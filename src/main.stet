@@ -5,9 +5,13 @@ import system
 import ./batch { BadLine }
 import ./graph { Kind }
 import ./page { Damaged }
+import ./pager
 import ./report
 import ./store { Edit, Refusal }
 import ./tables
+
+// Only `init` and a commit write to a store.
+claim never uses files except [files.read, pager.create, pager.open, pager.Pager.commit]
 
 // Keeps a design's screens, components and styles, and frees those that no screen can reach.
 data Options { store: cli.File, command: Command }

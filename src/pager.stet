@@ -24,11 +24,15 @@ pub type Pager {
   // The ledger's sheets that have been read, by their place in it.
   sheets: Map<Size, Sheet> = Map(),
 }
+  claim @file.name == pages_path(@folder).display()
+
+fn pages_path(folder: Path) -> Path { "{folder}/pages" }
+fn journal_path(folder: Path) -> Path { "{folder}/journal" }
 
 // Makes a store whose pages 1 to `root_count` are empty leaves. It fails if there's one already.
 pub fn create(folder: Path, root_count: Size) {
   // A journal that has lost its store would be taken for this one's.
-  if io.exists("{folder}/journal") { fail io.error("{folder}/journal", :exists) }
+  if io.exists(journal_path(folder)) { fail io.error(journal_path(folder), :exists) }
 
   leaves = List.filled_by(root_count, at => page.encode(at + 1, :node(Node.new(0))))
   var sheet = Sheet.new()
@@ -38,19 +42,29 @@ pub fn create(folder: Path, root_count: Size) {
   seal = Seal { number: last, checksum: page.stored_checksum(ledger) }
   header = page.encode(0, :header(Header { page_count: last + 1, first_free: 0, ledger: seal }))
   io.make_folders(folder)
-  io.save_new("{folder}/pages", header + leaves.join([]) + ledger)
+  io.save_new(pages_path(folder), header + leaves.join([]) + ledger)
 }
 
 // Waits for its turn, and has the store to itself until the Pager is dropped.
 pub fn open(folder: Path) -> Pager {
-  file = io.open_to_write("{folder}/pages", create: false)
+  claim if succeeds { result.folder == folder }
+
+  // It only looks for a journal, or measures the file, once the store is its own.
+  claim before io.File.lock(file, _, is_shared) {
+    file.name == pages_path(folder).display() and not is_shared
+  }
+
+  claim before io.read(path, _) { path == journal_path(folder) and io.File.lock returned _ }
+  claim before io.File.size(_) { io.File.lock returned _ }
+
+  file = io.open_to_write(pages_path(folder), create: false)
 
   // Whoever is next holds the folder's lock while it waits. Without that, a collector that reopens
   // the store right after each step would never let an edit in.
   _next_in_line = io.lock("{folder}/")
   file.lock()
 
-  journal = io.read("{folder}/journal") catch io.Error { reason: :missing, .. } {
+  journal = io.read(journal_path(folder)) catch io.Error { reason: :missing, .. } {
     settled_count = file.size() / page_size
     return Pager { folder, file, settled_count, changed: Map() }
   }
@@ -62,10 +76,23 @@ pub fn open(folder: Path) -> Pager {
 // A journal has the settled count, then each page's number and bytes, and last a checksum.
 const record_size = 8 + page_size
 
+// The journal's record with this index is of `bytes`, which belong at the offset `at`.
+spec fn is_record(journal: [u8], index: Int, at: Int, bytes: [u8]) -> Bool {
+  start = 8 + index * record_size
+  0 <= index
+    and start + record_size <= journal.size - 4
+    and at == little_endian(journal[start..start + 8]) * page_size
+    and bytes == journal[start + 8..start + record_size]
+}
+
 fn encode_journal(settled_count: Number, pages: Map<Number, Page>) -> List<u8> {
+  claim result.size == 12 + pages.size * record_size
+
   var bytes = List<u8>()
   bytes.put_le64(u64(settled_count))
-  for number in pages.keys().sorted() {
+  for done, number in pages.keys().sorted() {
+    invariant bytes.size == 8 + done * record_size
+
     bytes.put_le64(u64(number))
     bytes.append(page.encode(number, pages[number]))
   }
@@ -74,10 +101,10 @@ fn encode_journal(settled_count: Number, pages: Map<Number, Page>) -> List<u8> {
   bytes
 }
 
-fn for_each_record<E>(journal: [u8], visit: fn(Number, [u8]) fails E | Damaged) {
-  for record in journal[8..journal.size - 4].chunks(record_size) {
-    visit(number_in(record), record[8..])
-  }
+fn record_count(journal: [u8]) -> Int { (journal.size - 12) / record_size }
+
+fn record_at(journal: [u8], index: Int) -> [u8] {
+  journal[8 + index * record_size..][..record_size]
 }
 
 fn number_in(bytes: [u8]) -> Number {
@@ -91,15 +118,59 @@ fn decode_journal(journal: [u8]) -> (Number, Map<Number, Page>) {
   }
 
   var pages = Map<Number, Page>()
-  for_each_record(journal, (number, bytes) => pages[number] = page.decode(number, bytes))
+  for index in 0..record_count(journal) {
+    record = record_at(journal, index)
+    number = number_in(record)
+    pages[number] = page.decode(number, record[8..])
+  }
+
   (number_in(journal), pages)
 }
 
 // Makes every change durable. If it fails, the next `open` finds all of them or none.
 pub fn Pager.commit(take self) {
-  // No page is overwritten until the journal is safe, and the journal stays until the pages are.
-  claim before io.File.write_at(_, _, _) { io.save returned _ }
-  claim before io.remove(_, _) { io.File.sync returned _ }
+  claim never uses files except [
+    files.read,
+    io.save,
+    io.File.resize,
+    io.File.write_at,
+    io.File.sync,
+    io.remove,
+  ]
+
+  // All that's saved is this store's journal, and that's saved durably.
+  claim before io.save(path, bytes, durable) {
+    path == journal_path(@folder)
+      and durable
+      and last encode_journal returned made
+      and bytes == made
+  }
+
+  // Only this store's pages are touched, and not until the journal is safe.
+  claim before io.File.resize(file, size) {
+    file.name == @file.name and io.save returned _ and size == @settled_count * page_size
+  }
+
+  claim before io.File.write_at(file, _, _) { file.name == @file.name and io.save returned _ }
+
+  // The journal's records are written in turn, and all of them before the pages are synced.
+  claim before io.File.write_at(_, at, bytes) {
+    last encode_journal returned made and is_record(made, io.File.write_at.calls.size, at, bytes)
+  }
+
+  claim before io.File.sync(file) {
+    file.name == @file.name
+      and io.File.write_at never failed
+      and last encode_journal returned made
+      and made.size == 12 + io.File.write_at.calls.size * record_size
+  }
+
+  // Nothing that's been written is cut off, and the journal stays until the pages are synced.
+  claim before io.File.resize(_, _) { io.File.write_at never called }
+  claim before io.remove(path, _) { path == journal_path(@folder) and io.File.sync returned _ }
+
+  // A commit that succeeds has done all that.
+  claim if succeeds and not @changed.is_empty() { io.save returned _ and io.File.sync returned _ }
 
   if @changed.is_empty() { return }
 
@@ -107,16 +178,22 @@ pub fn Pager.commit(take self) {
 
   // A journal that `open` found is saved again too, since its writer may have died before the sync.
   journal = encode_journal(@settled_count, @changed)
-  io.save("{@folder}/journal", journal)
+  io.save(journal_path(@folder), journal)
 
   // After a failed sync, blocks that were new to the file can't be trusted even if they're written
   // again. The journal has all such pages, so they're cut off first.
   if @file.size() > @settled_count * page_size { @file.resize(@settled_count * page_size) }
-  for_each_record(journal, (number, bytes) => @file.write_at(number * page_size, bytes))
+  for index in 0..record_count(journal) {
+    invariant io.File.write_at.calls.size == index
+
+    record = record_at(journal, index)
+    @file.write_at(number_in(record) * page_size, record[8..])
+  }
+
   @file.sync()
 
   // If a power cut brings this journal back, it only repeats what the file has.
-  io.remove("{@folder}/journal", durable: false)
+  io.remove(journal_path(@folder), durable: false)
 }
 
 fn out_of_step(number: Number) -> Damaged {

@@ -5,6 +5,7 @@ import ./audit
 import ./collector { Collector, Doomed }
 import ./graph { Graph, Id, Kind, Object, root }
 import ./page { Damaged }
+import ./pager { Pager }
 import ./routes
 import ./tables { Tables }
 
@@ -42,6 +43,8 @@ pub fn Refusal.message(self) -> Text {
 // Runs `work` as one transaction, with no other command on the store. If it fails, nothing is
 // saved.
 pub fn change<T: Owned, E>(folder: Path, work: fn(edit Store) -> T fails E) -> T {
+  claim if succeeds { Pager.commit returned _ }
+
   var store = open(folder)
   before = store.collector
   answer = work(edit store)
