@@ -2,6 +2,7 @@
 import sim
 import tasks
 import server/scenarios { CommandResult, read_file_bytes, run_command, write_file }
+import ./drawn_commands { Session }
 
 // Runs a command on the store, expects it to succeed, and returns what it printed.
 fn ok(command: Str, input: Str = "") -> Text {
@@ -316,6 +317,54 @@ test "a store from before the ledger still works, and is protected from its next
     put_back(number, after)
     expect ok("collect") == "freed 2; collection 1 is finished\n"
     expect ok("list") == live_objects
+  })
+}
+
+test "any mix of commands on a small design agrees with the model" (seed: u32) with scenarios {
+  set_time_limit(120s)
+  with_store(() => {
+    var session = Session.new(seed)
+    for kind in ["screen", "style", "screen"] { session.import_part(kind, 4, 0) }
+    for _ in 0..100 { session.act(8) }
+    session.collect()
+    for name in session.model.items.keys() { session.inspect(name) }
+  })
+}
+
+fn stored_page(number: Int) -> page.Page {
+  page.decode(number, pages_file()[number * page.page_size..][..page.page_size])
+}
+
+// Says whether the table with this root has outgrown one page.
+fn has_split(root: Int) -> Bool { stored_page(root) is :node(node) and node.level > 0 }
+fn has_free_page() -> Bool { stored_page(0) is :header(header) and header.first_free != 0 }
+
+test "any mix of commands agrees with the model while pages split and are freed" (seed: u32)
+    with scenarios {
+  set_time_limit(120s)
+  with_store(() => {
+    var session = Session.new(seed)
+    session.import_part("style", 200, 0)
+    session.import_part("screen", 1200, 1100)
+    session.import_part("style", 200, 0)
+
+    // The objects, names, links, backlinks and work list all take several pages.
+    session.step(1100)
+    expect [1, 2, 3, 4, 6].all(has_split)
+
+    // Later commands may use the freed pages again, so this looks after each one.
+    var has_freed = false
+    for _ in 0..60 {
+      session.act(600)
+      has_freed = has_freed or has_free_page()
+    }
+
+    session.collect()
+    expect has_freed or has_free_page()
+
+    session.import_part("screen", 200, 0)
+    for _ in 0..10 { session.act(600) }
+    session.collect()
   })
 }
 

@@ -1,0 +1,92 @@
+// SPEC.md and NOTES.md in memory, by name, with no ids, marks or pages. A collection decides what's
+// garbage the moment that it starts. The model doesn't say when each piece of it goes.
+
+pub data Item { kind: Text, targets: Set<Text> = Set(), contents: Text = "" }
+
+pub data Design {
+  items: Map<Text, Item> = Map(),  // in the order that they were added
+  garbage: Set<Text> = Set(),      // what the running collection has yet to free
+  is_collecting: Bool = false,
+  collections: Int = 0,
+  freed: Int = 0,
+  total_freed: Int = 0,
+}
+
+pub fn Design.may_use(self, name: Str) -> Bool { @items.has(name) and not @garbage.has(name) }
+
+pub fn Design.has_link(self, from: Str, to: Str) -> Bool {
+  @items.get(from) is some(item) and item.targets.has(to)
+}
+
+// Makes an edit, given as its words. Returns false, and changes nothing, if it has to be refused.
+pub fn Design.apply(edit self, words: [Text]) -> Bool {
+  match words.map(word => word[..])[..] {
+    ["add", kind, name] if not @items.has(name) => @items[name] = Item { kind }
+    ["add", kind, name, from] if not @items.has(name) and @may_use(from) => {
+      @items[name] = Item { kind }
+      @items[from].targets.add(name)
+    }
+    ["link", from, to] if @may_use(from) and @may_use(to) => @items[from].targets.add(to)
+    ["unlink", from, to] if @may_use(from) and @has_link(from, to) =>
+      @items[from].targets.swap_remove(to)
+    ["move", name, from, to] if @may_use(from) and @may_use(to) and @has_link(from, name) => {
+      @items[from].targets.swap_remove(name)
+      @items[to].targets.add(name)
+    }
+    ["retire", name] if @items.get(name)?.kind == "screen" => @items[name].kind = "component"
+    else => return false
+  }
+
+  true
+}
+
+// Each object that a screen reaches, with the fewest links that it takes.
+pub fn Design.distances(self) -> Map<Text, Int> {
+  var found = Map<Text, Int>(), visited = 0
+  for name, item in @items {
+    if item.kind == "screen" { found[name] = 0 }
+  }
+
+  while visited < found.size {
+    (name, distance) = (copy found.key_at(visited), found.value_at(visited))
+    for target in @items[name].targets { _ = found.get_or_insert(target, distance + 1) }
+    visited += 1
+  }
+
+  found
+}
+
+pub fn Design.start(edit self) {
+  reached = @distances()
+  @garbage = Set.of(@items.keys().filter(name => not reached.has(name)))
+  @is_collecting = true
+  @collections += 1
+  @freed = 0
+}
+
+// Frees the garbage that's not among `stored`, and returns how much that was.
+pub fn Design.free_all_but(edit self, stored: Set<Text>) -> Int {
+  gone = (copy @garbage).difference(stored)
+  @garbage.remove_all(gone)
+  @items.retain((name, _) => not gone.has(name))
+  @freed += gone.size
+  @total_freed += gone.size
+  gone.size
+}
+
+// What `list` prints.
+pub fn Design.listing(self) -> Text { @items.map((name, item) => "{item.kind} {name}\n").join("") }
+
+// What `show` prints of an object that isn't garbage, apart from any links to it from garbage.
+pub fn Design.details(self, name: Str) -> Text {
+  var text = "{@items[name].kind} {name}\n"
+  for other, _ in @items {
+    if @has_link(name, other) { text.add("  -> {other}\n") }
+  }
+
+  for other, item in @items {
+    if item.targets.has(name) and not @garbage.has(other) { text.add("  <- {other}\n") }
+  }
+
+  text
+}

@@ -1,0 +1,170 @@
+// Draws commands, runs each on the store "db" and on the model, and compares what they answer.
+import random
+import server/scenarios { run_command }
+import ./design_model { Design }
+
+pub type Session { rng: random.Rng, pub readonly model: Design = Design {}, names_made: Int = 0 }
+
+pub fn Session.new(seed: u32) -> Session { Session { rng: random.new(seed) } }
+
+fn output_of(command: Str, input: Str = "") -> Text {
+  outcome = run_command("db {command}", input: input)
+  expect (outcome.exit_code, outcome.stderr) == (0, "")
+  outcome.stdout
+}
+
+// Runs a command that prints nothing, and expects it to be accepted or else refused.
+fn expect_verdict(is_accepted: Bool, command: Str, input: Str = "") {
+  outcome = run_command("db {command}", input: input)
+  expect (command, outcome.exit_code, outcome.stdout)
+    == (command, if is_accepted { 0 } else { 1 }, "")
+}
+
+// Some names take more than one piece.
+fn name_of(number: Int) -> Text {
+  "o{number}" + if number % 40 == 7 { "x".repeat(1100) } else { "" }
+}
+
+fn Session.new_name(edit self) -> Text {
+  @names_made += 1
+  name_of(@names_made)
+}
+
+// Now and then it's a name that has been freed, or was never used.
+fn Session.any_name(edit self) -> Text {
+  if @model.items.is_empty() or @rng.below(12) == 0 { return name_of(@rng.below(@names_made + 1)) }
+  @model.items.key_at(@rng.below(@model.items.size))
+}
+
+fn Session.any_link(edit self) -> (Text, Text) {
+  from = @any_name()
+  targets = @model.items.get(from).map(item => item.targets.keys()) else []
+  (from, @rng.choice(targets) else @any_name())
+}
+
+fn Session.any_edit(edit self) -> List<Text> {
+  kind = ["screen", "component", "style"][@rng.below(3)]
+  (from, to) = @any_link()
+  match @rng.below(10) {
+    0 => ["add", kind, if @rng.below(2) == 0 { @new_name() } else { @any_name() }]
+    1 => ["add", kind, @new_name(), from]
+    2 | 3 => ["link", from, @any_name()]
+    4 | 5 => ["unlink", from, to]
+    6 => [
+      "retire",
+      @rng.choice(@model.items.keys().filter(name => @model.items[name].kind == "screen"))
+        else from,
+    ]
+    else => ["move", to, from, @any_name()]
+  }
+}
+
+fn Session.apply(edit self, edits: [List<Text>]) {
+  var changed = copy @model, is_accepted = true
+  for words in edits { is_accepted = is_accepted and changed.apply(words) }
+  expect_verdict(is_accepted, "apply", edits.map(words => words.join(" ")).join("\n"))
+  if is_accepted { @model = changed }
+}
+
+// Adds a tree of objects below a new screen or else as garbage, and some links that make circles.
+// The first object links to `hub_size` of the others, which makes for a long work list.
+pub fn Session.import_part(edit self, kind: Str, size: Int, hub_size: Int) {
+  names = List.filled_by(size, _ => @new_name())
+  var edits: List<List<Text>> = [["add", kind, names[0]]]
+  for at in 1..size {
+    edits.push([
+      "add",
+      "component",
+      names[at],
+      names[if at <= hub_size { 0 } else { @rng.below(at) }],
+    ])
+    if @rng.below(3) == 0 { edits.push(["link", names[at], names[@rng.below(at + 1)]]) }
+  }
+
+  @apply(edits)
+}
+
+pub fn Session.start(edit self) {
+  if @model.is_collecting { return expect_verdict(false, "start") }
+  @model.start()
+  expect output_of("start") == "collection {@model.collections} is marking\n"
+}
+
+// Runs `step` or `collect`. Only garbage may be gone afterward, and all of it once it says that
+// the collection is finished.
+fn Session.advance(edit self, command: Str) {
+  (count, some(progress)) = output_of(command).cut_text("; ") else panic("it prints two parts")
+  listing = output_of("list")
+  stored = Set.of(listing.lines().map(line => Text(line.cut(' ').1 else "")))
+  expect count == "freed {@model.free_all_but(stored)}"
+  expect listing == @model.listing()
+
+  @model.is_collecting = not progress.ends_with("is finished\n")
+  expect @model.is_collecting or @model.garbage.is_empty()
+  expect progress.starts_with("collection {@model.collections} is ")
+  expect output_of("status")
+    == "{progress}objects: {stored.size}\nfreed by this collection: {@model.freed}\nfreed by all collections: {@model.total_freed}\n"
+}
+
+pub fn Session.step(edit self, work: Int) {
+  if not @model.is_collecting { @start() }
+  @advance("step --work {work}")
+}
+
+pub fn Session.collect(edit self) {
+  if not @model.is_collecting { @model.start() }
+  @advance("collect")
+  expect not @model.is_collecting
+}
+
+fn Session.put(edit self, name: Str) {
+  contents = "{@rng.below(1000)},".repeat(@rng.below(3000))
+  expect_verdict(@model.may_use(name), "put {name}", contents)
+  if @model.may_use(name) { @model.items[name].contents = contents }
+}
+
+fn Session.expect_reason(self, name: Str) {
+  reason = output_of("why {name}").trim_end() + ""
+  distance = @model.distances().get(name) else {
+    verdict = if @model.garbage.has(name) { "is being freed" } else { "is kept until the next" }
+    expect reason.starts_with("{name} {verdict}")
+    return
+  }
+
+  if distance == 0 {
+    expect reason == "{name} is kept: it's a screen"
+    return
+  }
+
+  chain = reason.trim_prefix("{name} is kept: screen ").split_text(" -> ").list()
+  expect chain.size == distance + 1 and chain.last() == name
+  expect @model.items[chain[0]].kind == "screen"
+  for at in 1..chain.size { expect @model.has_link(chain[at - 1], chain[at]) }
+}
+
+// Asks all that there is to ask about one object.
+pub fn Session.inspect(self, name: Str) {
+  if not @model.items.has(name) { return expect_verdict(false, "why {name}") }
+  @expect_reason(name)
+  if not @model.may_use(name) { return expect_verdict(false, "get {name}") }
+  expect output_of("get {name}") == @model.items[name].contents
+  shown = output_of("show {name}")
+  lines = shown.lines().filter(line => not @model.garbage.has(line.trim_prefix("  <- ")))
+  expect lines.join("\n") + "\n" == @model.details(name)
+}
+
+// Runs one command of any kind. A step does up to `most_work` units.
+pub fn Session.act(edit self, most_work: Int) {
+  match @rng.below(20) {
+    0..=7 => {
+      words = @any_edit()
+      expect_verdict(@model.apply(words), words.join(" "))
+    }
+    8 => @apply(List.filled_by(3, _ => @any_edit()))
+    9 | 10 => @put(@any_name())
+    11 | 12 => @inspect(@any_name())
+    13 => @start()
+    14 => expect output_of("check") == "ok\n"
+    else => @step(1 + @rng.below(most_work))
+  }
+}
