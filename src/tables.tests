@@ -1,3 +1,4 @@
+import random
 import system { FakeDisk }
 
 with Fs, Disk, FileInfo, FileControl = FakeDisk.new()
@@ -69,6 +70,80 @@ test "the paged tables answer as the plain graph does" (changes: List<Change>) {
     expect paged_answers == plain_answers
     expect tables.plain_graph() == plain
   }
+}
+
+// Ids this large have long keys, so a few hundred of them split the pages of every table. They come
+// in runs that cross from one entry of marks to the next.
+fn wide_id(edit rng: random.Rng) -> Id { (1 << 55) + rng.below(100) * 4096 + 509 + rng.below(6) }
+
+// Adds something, or else removes the next thing of its kind. Then it asks about what's nearby.
+fn answers_after_draw(kind: Int, is_adding: Bool, a: Id, b: Id) -> Text {
+  var answers = ""
+  match (kind, is_adding) {
+    (0, true) => Graph.add_object(a, Object { kind: :style, name: "object {a}" })
+    (0, false) => Graph.remove_object(Graph.first_object(a) else a)
+    (1, true) => Graph.add_link(a, b)
+    (1, false) => Graph.remove_link(a, Graph.first_target(a, 0) else b)
+    (2, true) => Graph.mark(a)
+    (2, false) => Graph.unmark(a)
+    (3, true) => Graph.put_work(Work { id: a, next_target: b })
+    (3, false) => Graph.remove_work(Graph.first_work()?.id else a)
+    else => answers.add("{Graph.remove_piece(a)}")
+  }
+
+  answers.add("{(Graph.first_object(b), Graph.first_work(), Graph.is_marked(b))}")
+  answers.add("{(Graph.first_target(a, b), Graph.first_source(b, a), Graph.has_link(a, b))}")
+  answers
+}
+
+fn Tables.page_counts(edit self) -> List<Int> {
+  Table.all.filter(table => table != :state).map(table => tree.check(edit @pager, table.root).size)
+}
+
+test "the paged tables answer as the plain graph does, through commits, splits and merges" (
+  seed: u32,
+) {
+  set_time_limit(120s)
+  var tables = new_tables(), plain = PlainGraph {}, rng = random.new(seed)
+  for _ in 0..20 {
+    id = wide_id(edit rng)
+    plain.pieces[id] = 1 + rng.below(3)
+    tables.set_contents(id, "x".repeat(plain.pieces[id] * max_value_size))
+  }
+
+  for adds_in_ten in [10, 2] {
+    for _ in 0..3000 {
+      (kind, is_adding) = (rng.below(5), rng.below(10) < adds_in_ten)
+      if kind == 4 and is_adding { continue }
+      (a, b) = (wide_id(edit rng), wide_id(edit rng))
+      paged_answers = with Graph = edit tables { answers_after_draw(kind, is_adding, a, b) }
+      plain_answers = with Graph = edit plain { answers_after_draw(kind, is_adding, a, b) }
+      expect paged_answers == plain_answers
+      if rng.below(100) == 0 {
+        tables.commit()
+        tables = open("db")
+        expect tables.plain_graph() == plain
+      }
+    }
+
+    if adds_in_ten == 10 { expect tables.page_counts().all(count => count > 1) }
+  }
+
+  // Emptying the tables gives back every page but their roots.
+  with Graph = edit tables {
+    for id in plain.objects { Graph.remove_object(id) }
+    for (from, to) in plain.links { Graph.remove_link(from, to) }
+    for id in plain.marks { Graph.unmark(id) }
+    for id, _ in plain.work { Graph.remove_work(id) }
+    for id, count in plain.pieces {
+      for _ in 0..count { expect Graph.remove_piece(id) }
+    }
+  }
+
+  tables.commit()
+  tables = open("db")
+  expect tables.plain_graph() == PlainGraph {} and tables.page_counts().all(count => count == 1)
+  tables.check()
 }
 
 test "a name of any length finds its object" {
