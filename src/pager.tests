@@ -174,3 +174,38 @@ test "a free page from an earlier commit isn't used" {
   put_back(3, earlier)
   expect change(7) fails Damaged { what: "page 3 is older or newer than the rest of the store" }
 }
+
+// Each page gets a level that differs from its neighbors', and from its own in another round.
+fn level_of(number: Number, round: Int) -> u8 { u8((number + round) % 251) }
+
+test "a full cache keeps to its limit, and loses no change" {
+  set_time_limit(120s)
+  create("db", 1)
+  var pager = open("db"), expected = Map<Number, u8>()
+  for _ in 0..max_cached_pages * 3 / 2 {
+    number = pager.allocate(node(0))
+    expected[number] = level_of(number, 0)
+    pager.node_to_change(number) = node(expected[number])
+  }
+
+  pager.commit()
+
+  // Pages are changed both straight from the file and from the cache, before and after it empties.
+  pager = open("db")
+  var most_cached = 0
+  for round in 1..=2 {
+    for number in expected.keys() {
+      if number % 20 != round { expect pager.node(number).level == expected[number] }
+      if number % 10 == round {
+        expected[number] = level_of(number, round)
+        pager.node_to_change(number) = node(expected[number])
+      }
+
+      most_cached = max(most_cached, pager.cached.size)
+    }
+  }
+
+  expect most_cached == max_cached_pages
+  pager.commit()
+  expect levels() == [0] + expected.values()
+}

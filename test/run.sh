@@ -29,8 +29,16 @@ expect_output 'component card
   -> blue
   <- home' show card
 
-# Contents come back byte for byte.
-head -c 3000000 /dev/urandom > picture
-expect_output '' put card < picture
+# Contents come back byte for byte. The larger take more pages than the cache's 4,096, so it fills
+# while they're read, and while the store is checked.
+for size in 3000000 30000000; do
+  head -c "$size" /dev/urandom > picture
+  expect_output '' put card < picture
+  "$PROGRAM" db get card | cmp - picture
+done
+expect_output '' add style old-photo
+expect_output '' put old-photo < picture
+expect_output ok check
+expect_output 'freed 1; collection 2 is finished' collect --work 1000000
 "$PROGRAM" db get card | cmp - picture
 expect_output ok check
