@@ -7,7 +7,7 @@ import ./graph { Graph, Id, Object, root }
 import ./plain_graph { PlainGraph }
 
 // The running collection has decided to keep this object.
-spec fn is_safe(graph: PlainGraph, state: Collector, id: Id) -> Bool {
+pub spec fn is_safe(graph: PlainGraph, state: Collector, id: Id) -> Bool {
   match state.phase {
     :idle => true
     :marking => id == root or id >= state.first_new or graph.marks.has(id)
@@ -15,7 +15,7 @@ spec fn is_safe(graph: PlainGraph, state: Collector, id: Id) -> Bool {
   }
 }
 
-spec fn is_stored(graph: PlainGraph, id: Id) -> Bool { id == root or graph.objects.has(id) }
+pub spec fn is_stored(graph: PlainGraph, id: Id) -> Bool { id == root or graph.objects.has(id) }
 
 spec fn is_well_formed(graph: PlainGraph, state: Collector) -> Bool {
   root < state.first_new <= state.next_id
@@ -64,7 +64,7 @@ pub proof fn the_audit_tests_soundness(graph: PlainGraph, state: Collector) {
 // A chain of links from the root, whose first link therefore leads to a screen.
 pub spec data Route { ids: List<Id> }
 
-spec fn leads_to(graph: PlainGraph, route: Route, id: Id) -> Bool {
+pub spec fn leads_to(graph: PlainGraph, route: Route, id: Id) -> Bool {
   ids = route.ids
   ids.size > 0
     and ids[0] == root
