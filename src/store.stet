@@ -142,6 +142,12 @@ pub fn Store.start(edit self) {
 
 // Does up to `units` of the running collection's work, and returns how many objects that freed.
 pub fn Store.step(edit self, units: Int) -> Int {
+  claim Collector.advance.calls.size <= max(units, 0)
+  claim if succeeds and @collector.is_running() { Collector.advance.calls.size >= units }
+  claim if succeeds {
+    result == @collector.total_freed - old @collector.total_freed
+  }
+
   before = @collector.total_freed
   with Graph = edit @tables {
     for _ in 0..units {
