@@ -49,7 +49,7 @@ fn Collector.shade(self, id: Id) {
 // Returns the links by which marking would get to the object, or none if it's garbage. An object
 // that was reachable at the start is still reachable from a kept one, since no link to an unmarked
 // object is ever removed during marking.
-fn Collector.route_from_kept(self, id: Id) -> List<Id>? {
+pub fn Collector.route_from_kept(self, id: Id) -> List<Id>? {
   if @phase is :marking { return routes.shortest(id, other => @is_kept(other)) }
   if @is_kept(id) { [id] } else { none }
 }
@@ -65,7 +65,19 @@ pub fn Collector.follow(self, from: Id, to: Id) {
 // Marks the object unless it's garbage. The whole route is marked, so that no later edit searches
 // it again.
 fn Collector.hurry_marking(self, id: Id) {
-  route = @route_from_kept(id) else return
+  // It follows whatever route the search finds.
+  claim if succeeds {
+    any Collector.route_from_kept(_, end) returned found {
+      end == id
+        and (found is none
+          or (found is some(route) and Collector.follow_route(route: route) returned _))
+    }
+  }
+
+  if @route_from_kept(id) is some(route) { @follow_route(route) }
+}
+
+pub fn Collector.follow_route(self, route: [Id]) {
   for at in 1..route.size { @follow(route[at - 1], route[at]) }
 }
 
@@ -85,6 +97,16 @@ pub fn Collector.set_link(self, from: Id, to: Id, is_linked: Bool) {
     Collector.follow,
     Collector.set_link_if_kept,
   ]
+
+  // Both ends are marked first, and nothing but `set_link_if_kept` refuses the edit.
+  claim before Collector.set_link_if_kept(_, source, target, is_added) {
+    (source, target, is_added) == (from, to, is_linked)
+      and Collector.hurry_marking(id: from) returned _
+      and Collector.hurry_marking(id: to) returned _
+  }
+
+  claim if succeeds { Collector.set_link_if_kept returned _ }
+  claim if fails Doomed { Collector.set_link_if_kept failed _ }
 
   @hurry_marking(from)
   @hurry_marking(to)

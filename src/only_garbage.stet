@@ -4,13 +4,12 @@ import ./collector { Collector }
 import ./graph { Graph, Id, Object, root }
 import ./guarantees { Route, is_intact, is_reachable, is_safe, is_sound, is_stored, leads_to }
 import ./plain_graph { PlainGraph }
-
-pub spec data Group { ids: List<Id> }
+import ./routes { Group, is_closed }
 
 // Marking can't get to these objects: none of them is safe, and nothing else links to them.
 pub spec fn is_cut_off(graph: PlainGraph, state: Collector, group: Group) -> Bool {
   every id in group.ids { graph.objects.has(id) and not is_safe(graph, state, id) }
-    and every (from, to) in graph.links { group.ids.has(from) or not group.ids.has(to) }
+    and is_closed(graph.links, group)
 }
 
 // The collection has given up on nothing but garbage. `start` makes this true, and nothing makes it
@@ -122,7 +121,7 @@ proof fn marking_leaves_only_garbage(graph: PlainGraph, state: Collector, garbag
 
 proof fn no_screen_reaches(graph: PlainGraph, group: Group) {
   require not group.ids.has(root)
-  require every (from, to) in graph.links { group.ids.has(from) or not group.ids.has(to) }
+  require is_closed(graph.links, group)
   claim every id in group.ids { not is_reachable(graph, id) }
 
   prove every id in group.ids {
@@ -134,7 +133,7 @@ proof fn no_screen_reaches(graph: PlainGraph, group: Group) {
 
 proof fn a_route_stays_outside(graph: PlainGraph, group: Group, route: Route, id: Id) {
   require not group.ids.has(root)
-  require every (from, to) in graph.links { group.ids.has(from) or not group.ids.has(to) }
+  require is_closed(graph.links, group)
   claim if leads_to(graph, route, id) { not group.ids.has(id) }
   decreases route.ids.size
 
