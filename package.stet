@@ -7,5 +7,5 @@ limits src/main.stet
 
   // The proofs in src/guarantees.stet cover the collector's edits, so nothing may go around it.
   only src/collector may use src/graph.Graph except src/graph.Graph.has_link, src/graph.Graph.first_source
-  only src/collector, src/store may use src/graph.Graph.has_link
+  only src/collector, src/routes, src/store may use src/graph.Graph.has_link
   only src/collector, src/routes may use src/graph.Graph.first_source

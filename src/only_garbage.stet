@@ -119,7 +119,7 @@ proof fn marking_leaves_only_garbage(graph: PlainGraph, state: Collector, garbag
   prove is_cut_off(graph, state, unmarked)
 }
 
-proof fn no_screen_reaches(graph: PlainGraph, group: Group) {
+pub proof fn no_screen_reaches(graph: PlainGraph, group: Group) {
   require not group.ids.has(root)
   require is_closed(graph.links, group)
   claim every id in group.ids { not is_reachable(graph, id) }

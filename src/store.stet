@@ -203,7 +203,7 @@ pub type Reason =
 
 pub fn Store.why(edit self, name: Str) -> Reason {
   id = @id(name)
-  route = with Graph = edit @tables { routes.shortest(id, other => Graph.has_link(root, other)) }
+  route = with Graph = edit @tables { routes.from_screen(id) }
   if route is some(ids) { return :reached(ids.map(hop => @name(hop))) }
 
   latest = @collector.collections
