@@ -1,4 +1,5 @@
 // These tests run the real main on a simulated machine.
+import random
 import sim
 import tasks
 import server/scenarios { CommandResult, read_file_bytes, run_command, write_file }
@@ -390,6 +391,56 @@ test "whatever fails, an edit or a step is whole or not made" with scenarios {
     _ = ok("step --work {chosen.head_start}")
     scenarios.check_all_or_nothing("db {chosen.command}", input: "x".repeat(6000), reads: reads)
   })
+}
+
+test "whatever fails, an older store gets its ledger with a whole step or not at all"
+    with scenarios {
+  set_time_limit(120s)
+  with_store(() => {
+    write_file("db/pages", old_store)
+    scenarios.check_all_or_nothing("db step --work 4", reads: reads)
+  })
+}
+
+// A backup reads the file from front to back, so it has the front of one commit and the back of a
+// later one. Lost writes could leave any mix.
+test "a mix of two commits' pages is reported, or is read as one of them" (seed: u32)
+    with scenarios {
+  set_time_limit(120s)
+  with_store(() => {
+    var session = Session.new(seed), rng = random.new(seed)
+    for kind in ["screen", "style", "screen"] { session.import_part(kind, 8, 0) }
+    for _ in 0..20 { session.act(8) }
+    earlier = pages_file()
+    for _ in 0..1 + rng.below(6) { session.act(30) }
+    later = pages_file()
+    outcomes = [earlier, later].map(file => collect_copy(file))
+    expect outcomes.all(outcome => outcome is not none)
+
+    for _ in 0..10 {
+      write_file("db/pages", later)
+      count = earlier.size / page.page_size
+      from = if rng.below(2) == 0 { 0 } else { rng.below(count) }
+      for number in from..=from + rng.below(count - from) { put_back(number, earlier) }
+      mixed = pages_file()
+      expect (run_command("db check").exit_code == 3) == (mixed != earlier and mixed != later)
+      outcome = collect_copy(mixed)
+      expect outcome is none or outcomes.has(outcome)
+    }
+
+    write_file("db/pages", later)
+  })
+}
+
+// Returns what's left after collecting a store with these pages, or none if damage is reported.
+fn collect_copy(file: [u8]) -> Text? {
+  write_file("db/pages", file)
+  (collected, listed) = (run_command("db collect"), run_command("db list"))
+  if collected.exit_code == 3 or listed.exit_code == 3 {
+    none
+  } else {
+    collected.stdout + listed.stdout
+  }
 }
 
 test "whatever fails, a store is made whole or not at all" with scenarios {
