@@ -23,6 +23,8 @@ pub fn search(edit graph: PlainGraph, state: Collector, id: Id, garbage: Set<Id>
   found = with Graph = edit graph { state.route_from_kept(id) }
   prove has_links(graph.links)
   prove every try_start(member, _) returned is_kept { is_kept == is_safe(graph, state, member) }
+
+  // A search that fails has found a whole group that marking can't get to.
   prove if found is none and state.phase is :marking {
     any group: Group { group.ids.has(id) and is_out_of_reach(graph, state, group) }
   }
@@ -113,10 +115,6 @@ proof fn what_is_out_of_reach_is_garbage(
     }
   } by {
     stored = Group { ids: group.ids.filter(member => graph.objects.has(member)) }
-    prove every member: Id {
-      stored.ids.has(member) == (group.ids.has(member) and graph.objects.has(member))
-    }
-
     prove is_cut_off(graph, state, stored)
   }
 }

@@ -49,22 +49,14 @@ pub fn add_object(edit graph: PlainGraph, edit state: Collector, object: Object,
   proved require is_sound(graph, state), condemns_only(graph, state, garbage)
   claim condemns_only(graph, state, garbage)
 
-  spec (before, earlier) = (graph, state)
   with Graph = edit graph { _ = state.add_object(object) }
-  prove every group: Group {
-    if is_cut_off(graph, state, group) { is_cut_off(before, earlier, group) }
-  }
 }
 
 pub fn follow(edit graph: PlainGraph, state: Collector, from: Id, to: Id, garbage: Set<Id>) {
   proved require is_sound(graph, state), condemns_only(graph, state, garbage)
   claim condemns_only(graph, state, garbage)
 
-  spec before = graph
   with Graph = edit graph { state.follow(from, to) }
-  prove every group: Group {
-    if is_cut_off(graph, state, group) { is_cut_off(before, state, group) }
-  }
 }
 
 pub fn set_link(
@@ -78,11 +70,7 @@ pub fn set_link(
   proved require is_sound(graph, state), condemns_only(graph, state, garbage)
   claim condemns_only(graph, state, garbage)
 
-  spec before = graph
   with Graph = edit graph { state.set_link_if_kept(from, to, is_linked) }
-  prove every group: Group {
-    if is_cut_off(graph, state, group) { is_cut_off(before, state, group) }
-  }
 }
 
 // An object that was reachable at the start, or is newer, lasts whole through this collection.

@@ -90,9 +90,7 @@ fn encode_journal(settled_count: Number, pages: Map<Number, Page>) -> List<u8> {
 
   var bytes = List<u8>()
   bytes.put_le64(u64(settled_count))
-  for done, number in pages.keys().sorted() {
-    invariant bytes.size == 8 + done * record_size
-
+  for number in pages.keys().sorted() {
     bytes.put_le64(u64(number))
     bytes.append(page.encode(number, pages[number]))
   }

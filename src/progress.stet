@@ -83,9 +83,7 @@ pub fn a_new_object_adds_none(
 ) {
   claim work_left(graph, state, garbage) <= work_left(old graph, old state, garbage)
 
-  spec (before, earlier) = (graph, state)
   with Graph = edit graph { _ = state.add_object(object) }
-  proof less_scanning_is_less_marking(before, earlier, graph, state, state.first_new)
 }
 
 pub fn following_adds_none(

@@ -41,10 +41,6 @@ proof fn what_has_no_way_in_is_unreachable(graph: PlainGraph, id: Id) {
     if group.ids.has(id) and has_no_way_in(graph, group) { not is_reachable(graph, id) }
   } by {
     objects = Group { ids: group.ids.filter(member => member != root) }
-    prove every member: Id {
-      objects.ids.has(member) == (group.ids.has(member) and member != root)
-    }
-
     no_screen_reaches(graph, objects)
   }
 }

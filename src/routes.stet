@@ -106,9 +106,6 @@ fn trace_route(next_hops: Map<Id, Id>, start: Id, end: Id) -> List<Id> {
   var route: List<Id> = [start], current = start
   while current != end {
     invariant route.size > 0 and route[0] == start and route[route.size - 1] == current
-    invariant every at in 1..route.size {
-      route[at - 1] != end and next_hops.get(route[at - 1]) == route[at]
-    }
 
     current = next_hops[current]
     route.push(current)
