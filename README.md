@@ -43,7 +43,7 @@ Each is run as `designgc STORE COMMAND`, where STORE is a folder.
 | `collect [--work N]` | Steps to the end of the running collection, or of a new one. Other commands get their turn between steps |
 | `why NAME` | Explains why an object was kept, by a shortest chain of links from a screen if there's one |
 | `status`, `list`, `show NAME` | Prints the progress and counts, every object, or one object's links |
-| `check` | Reads the whole store, and reports any damage |
+| `check` | Reads the whole store, and reports any damage, including marks or a work list that would mislead the collector |
 
 A collection frees exactly the objects that no screen reached when it started. While it runs, an
 edit of one of those is refused. Link a new object as you add it, or in the same `apply`, since the
@@ -59,7 +59,7 @@ It's 3 if a file can't be used or is damaged. The change may then have been save
   has the ledger's. So a page that's left over from another commit is reported as damage. A store
   that's put back whole is just an earlier store, and can't be told from one.
 - Each edit or step is saved as the file `journal` before any page is overwritten. A journal that's
-  left by a crash is part of the store, so copy the whole folder.
+  left by a crash is part of the store, so copy the whole folder, while no command is running.
 - During marking, an edit first marks both ends of its link. It searches backward from an unmarked
   end for a marked object, and if there's none, that end is garbage. The search is usually short, but
   can cover everything that leads to the object.
@@ -69,23 +69,48 @@ milliseconds, and a whole collection took 73 s in 11 MB of memory. Importing the
 took 41 s and 350 MB, since a transaction is held in memory.
 
 ## What's proved, and what's tested
-src/guarantees.stet proves these of the collector's own code, for any mix of link edits, new objects
-and steps, when it runs on plain sets in memory:
+**The collector.** These are proved of its own code, for any mix of link edits, new objects and
+steps, when it runs on plain sets in memory. They're about calls that don't panic.
 - An object that a screen reaches is never freed, and the collector takes none of its contents or
-  outgoing links.
-- If a collection ends, everything that was unreachable when it started is gone.
-- The collector's freed counts rise by exactly the number of objects that it removes.
+  outgoing links. When a collection ends, everything that was unreachable at its start is gone. The
+  freed counts rise by exactly the number of objects that it removes (src/guarantees.stet).
+- Nothing else is freed: an object that was reachable at the start, or is newer, lasts through that
+  collection (src/only_garbage.stet).
+- A collection ends if it's given enough steps, whatever is edited meanwhile. The proved bound is
+  loose, about the square of the number of objects ever added (src/progress.stet).
+- An edit of a link is refused only if one of its ends is garbage (src/fair_edits.stet). The search,
+  the marking and the edit are each proved. They're put together in a short copy of `set_link`, and
+  claims on the real one say that it makes those calls.
+- The chain that `why` finds really leads from a screen to the object, and if it finds none, there's
+  none (src/reasons.stet).
 
-It's also proved that a commit overwrites no page until it has saved the journal, and doesn't remove
-the journal until it has synced a file.
+The collector's proofs assume sound marks, counts and a sound work list. A new store has those, and
+each operation keeps them. `check` tests them in a real store, by an audit that's proved to pass
+exactly the sound ones. Copying the tables for that audit is only tested.
 
-The rest is only tested:
-- The paged tables give the same answers as those sets, and the commands find the right objects by
-  name and print the right counts.
-- A collection does end, a step keeps to its limit, and only garbage is refused or freed.
-- `why` gives a real and shortest chain.
+**Steps and commits.** These are proved of the program as it's built.
+- A step does no more units than it's asked for, and no fewer unless the collection ends.
+- A commit saves this store's `journal` durably before it touches `pages`. It then writes each of the
+  journal's records in its place, syncs `pages`, and only then removes the journal.
+- A change that succeeds has committed, and only `init` and a commit write to a store. A command
+  takes the lock on `pages` before it looks for a journal.
+
+These say which calls are made. That the journal has the right pages, and that a crash therefore
+loses nothing, is only tested.
+
+**Checked at run time.** Each page that's read from disk is checked against its own checksum, and
+against the ledger. The header has only its own. A store from before the ledger is protected a page
+at a time, as each is next written. The checksums are CRC-32C, which is for accidents and not attacks.
+
+**Only tested.**
+- The paged tables give the same answers as those sets, through commits, splits and merges.
+- The commands find the right objects by name, keep contents and print the right answers. Drawn
+  mixes of them are compared with a model of the spec, on tables whose pages split and are freed.
+- Once edits stop, a collection takes at most about two units for each object and link, and one for
+  each 1,000 bytes that it frees.
+- `why`'s chain is a shortest one, and the search for it ends.
 - Edits and steps are whole and durable through simulated kills, power cuts and disk failures, and
   through real kills. Commands that run at once take turns.
+- The ledger notices any mix of two commits' pages, and a full cache loses no change.
 
-A page's checksum is checked each time that it's read from disk. slow/million.sh runs the largest
-test, on a million objects.
+slow/million.sh runs the largest test, on a million objects.

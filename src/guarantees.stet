@@ -1,6 +1,7 @@
 // What's proved about the collector. Each function here runs one of its real operations on a
 // PlainGraph. A new store is sound and every operation keeps it so, so the claims hold after any
-// mix of edits and units of work.
+// mix of edits and units of work. only_garbage.stet, progress.stet and fair_edits.stet build on
+// these.
 import ./audit
 import ./collector { Collector, Doomed }
 import ./graph { Graph, Id, Object, root }
