@@ -49,6 +49,10 @@ pub fn create(folder: Path, root_count: Size) {
 pub fn open(folder: Path) -> Pager {
   claim if succeeds { result.folder == folder }
 
+  // It changes no file.
+  claim never uses files except [files.read, io.open_to_write, io.lock, io.File.lock]
+  claim before io.open_to_write(_, may_create, _) { not may_create }
+
   // It only looks for a journal, or measures the file, once the store is its own.
   claim before io.File.lock(file, _, is_shared) {
     file.name == pages_path(folder).display() and not is_shared
