@@ -1,8 +1,10 @@
 // These tests run the real main on a simulated machine.
+import bytes
 import random
 import sim
 import tasks
 import server/scenarios { CommandResult, read_file_bytes, run_command, write_file }
+import ./collector { Collector }
 import ./drawn_commands { Session }
 
 // Runs a command on the store, expects it to succeed, and returns what it printed.
@@ -318,6 +320,20 @@ test "a store from before the ledger still works, and is protected from its next
     put_back(number, after)
     expect ok("collect") == "freed 2; collection 1 is finished\n"
     expect ok("list") == live_objects
+  })
+}
+
+// Each earlier build begins a command by reading the collector's state from page 7. It goes on if
+// there's none, or if it's a Collector.
+fn would_earlier_builds_open() -> Bool {
+  :node(node) = stored_page(7) else panic("a table's root is a node")
+  node.count() == 0 or bytes.try_decode<Collector>(node.value(0)) is not none
+}
+
+test "earlier builds refuse a new store" with scenarios {
+  with_store(() => {
+    _ = ok("add screen home")
+    expect not would_earlier_builds_open()
   })
 }
 
