@@ -302,8 +302,16 @@ test "a page from before a step is reported, and nothing is freed because of it"
   })
 }
 
-// The sample, four units into its first collection, as a build with no ledger left it.
+// The sample, four units into its first collection, as a build with no ledger left it, and as the
+// first build with one did.
 const old_store: [u8] = embed "golden/before-the-ledger.pages"
+const first_ledger_store: [u8] = embed "golden/first-ledger.pages"
+
+type EarlierBuild = before_the_ledger | first_ledger
+
+fn EarlierBuild.pages(self) -> List<u8> {
+  copy if self is :before_the_ledger { old_store } else { first_ledger_store }
+}
 
 test "a store from before the ledger still works, and is protected from its next change"
     with scenarios {
@@ -332,8 +340,23 @@ fn would_earlier_builds_open() -> Bool {
 
 test "earlier builds refuse a new store" with scenarios {
   with_store(() => {
+    expect not would_earlier_builds_open()
     _ = ok("add screen home")
     expect not would_earlier_builds_open()
+  })
+}
+
+test "earlier builds refuse their own store once any command of this one has changed it"
+    with scenarios {
+  with_store(() => {
+    write_file("db/pages", each(EarlierBuild.all).pages())
+    expect ok("check") == "ok\n" and ok("list") == all_objects
+    expect would_earlier_builds_open()
+
+    _ = ok(each(Interrupted.all).command, "x")
+    expect not would_earlier_builds_open()
+    expect ok("collect").ends_with("collection 1 is finished\n")
+    expect ok("status").ends_with("freed by all collections: 2\n")
   })
 }
 
