@@ -37,4 +37,5 @@
 - Only `init` makes a store, and never over an existing one. Every command needs permission to write
   to it, and waits for its turn for as long as that takes.
 - A store from before the ledger of checksums is still read. Each of its pages is entered in the
-  ledger when it's next written. Once this build has changed a store, earlier builds mustn't.
+  ledger when it's next written. Once this build has made or changed a store, earlier builds
+  refuse it, saying that the collector's state can't be read.

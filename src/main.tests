@@ -355,7 +355,7 @@ test "earlier builds refuse their own store once any command of this one has cha
 
     _ = ok(each(Interrupted.all).command, "x")
     expect not would_earlier_builds_open()
-    expect ok("collect").ends_with("collection 1 is finished\n")
+    expect ok("step").ends_with("collection 1 is finished\n")
     expect ok("status").ends_with("freed by all collections: 2\n")
   })
 }

@@ -29,15 +29,15 @@ pub type Pager {
 fn pages_path(folder: Path) -> Path { "{folder}/pages" }
 fn journal_path(folder: Path) -> Path { "{folder}/journal" }
 
-// Makes a store whose pages 1 to `root_count` are empty leaves. It fails if there's one already.
-pub fn create(folder: Path, root_count: Size) {
+// Makes a store whose pages from 1 up are `roots`. It fails if there's one already.
+pub fn create(folder: Path, roots: [Node]) {
   // A journal that has lost its store would be taken for this one's.
   if io.exists(journal_path(folder)) { fail io.error(journal_path(folder), :exists) }
 
-  leaves = List.filled_by(root_count, at => page.encode(at + 1, :node(Node.new(0))))
+  leaves = List.filled_by(roots.size, at => page.encode(at + 1, :node(roots[at])))
   var sheet = Sheet.new()
   for at, leaf in leaves { sheet.checksums[at + 1] = page.stored_checksum(leaf) }
-  last = root_count + 1
+  last = roots.size + 1
   ledger = page.encode(last, :sheet(sheet))
   seal = Seal { number: last, checksum: page.stored_checksum(ledger) }
   header = page.encode(0, :header(Header { page_count: last + 1, first_free: 0, ledger: seal }))

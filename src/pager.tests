@@ -4,6 +4,7 @@ with Fs, Disk, FileInfo, FileControl = FakeDisk.new()
 
 // The tests tell nodes apart by their levels.
 fn node(level: u8) -> Node { Node.new(level) }
+fn leaves(count: Size) -> List<Node> { List.filled(count, node(0)) }
 
 // Reads every page but the header and the ledger's.
 fn levels() -> List<u8> {
@@ -22,7 +23,7 @@ fn change(level: u8) {
 }
 
 test "only a commit saves changes" {
-  create("db", 2)
+  create("db", leaves(2))
   change(5)
   var pager = open("db")
   pager.node_to_change(2) = node(6)
@@ -32,17 +33,17 @@ test "only a commit saves changes" {
 }
 
 test "a store isn't created over another" {
-  create("db", 1)
-  expect create("db", 2) fails io.Error { reason: :exists, .. }
+  create("db", leaves(1))
+  expect create("db", leaves(2)) fails io.Error { reason: :exists, .. }
 }
 
 test "a store isn't created beside another's journal" {
   Fs.files["db/journal"] = encode_journal(2, Map())
-  expect create("db", 1) fails io.Error { reason: :exists, .. }
+  expect create("db", leaves(1)) fails io.Error { reason: :exists, .. }
 }
 
 test "freed pages are used before the file grows" {
-  create("db", 1)
+  create("db", leaves(1))
   change(5)
   var pager = open("db")
   expect pager.release(3) == node(5) and pager.release(4) == node(5)
@@ -53,7 +54,7 @@ test "freed pages are used before the file grows" {
 }
 
 test "a power cut leaves a commit whole or not made" {
-  create("db", 1)
+  create("db", leaves(1))
   Disk.power_loss_after = each(0..14)
   is_done = {
     change(5)
@@ -67,7 +68,7 @@ test "a power cut leaves a commit whole or not made" {
 }
 
 test "the commit after a failed one keeps its pages through a power cut" {
-  create("db", 1)
+  create("db", leaves(1))
   Fs.failing_changes = [each(0..14)]
   change(5) catch _ {}
   Fs.failing_changes = []
@@ -78,7 +79,7 @@ test "the commit after a failed one keeps its pages through a power cut" {
 }
 
 test "a journal overrides a torn page, and is refused if it's damaged itself" {
-  create("db", 1)
+  create("db", leaves(1))
   var journal = encode_journal(3, Map.of_pairs([(Number(1), Page.node(node(7)))]))
   Fs.files["db/pages"][page_size + 9] ^= 1
   Fs.files["db/journal"] = journal
@@ -90,7 +91,7 @@ test "a journal overrides a torn page, and is refused if it's damaged itself" {
 }
 
 test "a file that was cut short is noticed" {
-  create("db", 2)
+  create("db", leaves(2))
   Fs.files["db/pages"].truncate(4 * page_size - 1)
   expect levels() fails Damaged { what: "page 3 is missing" }
 }
@@ -101,7 +102,7 @@ fn put_back(number: Number, earlier: [u8]) {
 }
 
 test "pages of two commits are never read together, even under different sheets" {
-  create("db", 1)
+  create("db", leaves(1))
   var pager = open("db")
   for _ in 0..2 * pages_per_sheet { _ = pager.allocate(node(1)) }
   pager.commit()
@@ -136,7 +137,7 @@ test "pages of two commits are never read together, even under different sheets"
 }
 
 test "a sheet that's three levels down is found again, and so is its lost write" {
-  create("db", 1)
+  create("db", leaves(1))
   far = (children_per_sheet + 2) * pages_per_sheet
   var pager = open("db")
 
@@ -159,7 +160,7 @@ test "a sheet that's three levels down is found again, and so is its lost write"
 }
 
 test "a free page from an earlier commit isn't used" {
-  create("db", 1)
+  create("db", leaves(1))
   change(5)
   var pager = open("db")
   _ = pager.release(3)
@@ -180,7 +181,7 @@ fn level_of(number: Number, round: Int) -> u8 { u8((number + round) % 251) }
 
 test "a full cache keeps to its limit, and loses no change" {
   set_time_limit(120s)
-  create("db", 1)
+  create("db", leaves(1))
   var pager = open("db"), expected = Map<Number, u8>()
   for _ in 0..max_cached_pages * 3 / 2 {
     number = pager.allocate(node(0))

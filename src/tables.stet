@@ -1,7 +1,7 @@
 // The store's tables. Each is a B+ tree whose keys are pairs of numbers.
 import crc
 import ./graph { Graph, Id, Kind, Object, Work, root }
-import ./page { Damaged, Key, Number, max_value_size }
+import ./page { Damaged, Key, Node, Number, max_value_size }
 import ./pager { Pager }
 import ./plain_graph { PlainGraph }
 import ./tree
@@ -13,15 +13,28 @@ table Table | root: Number {
   backlinks | 4  // (to, from)
   marks     | 5  // (id / marks_per_entry, 0) has a bit for each of those ids
   work      | 6  // (id, next target)
-  state     | 7  // (0, piece) has a piece of the collector's state
+  state     | 7  // (0, piece) has a piece of the format's name and the collector's state
   contents  | 8  // (id, piece) has a piece of the object's contents
 }
 
 const marks_per_entry = 512
 
+// Every build decodes the state before it does anything else. An earlier one can't with this in
+// front, so it refuses the store, which it would otherwise damage.
+const format = "designgc 2"
+
 pub type Tables { pager: Pager }
 
-pub fn create(folder: Path) { pager.create(folder, Table.all.size) }
+fn Table.new_root(self) -> Node {
+  var leaf = Node.new(0)
+  if self is :state { leaf.put((0, 0), format) }
+  leaf
+}
+
+pub fn create(folder: Path) {
+  pager.create(folder, Table.all.map(table => table.new_root()))
+}
+
 pub fn open(folder: Path) -> Tables { Tables { pager: pager.open(folder) } }
 pub fn Tables.commit(take self) { (take @pager).commit() }
 
@@ -74,8 +87,20 @@ fn Tables.read_pieces(edit self, table: Table, row: Size) -> List<u8> {
 }
 
 // The bytes are empty in a new store.
-pub fn Tables.state(edit self) -> List<u8> { @read_pieces(:state, 0) }
-pub fn Tables.set_state(edit self, bytes: [u8]) { @write_pieces(:state, 0, bytes) }
+pub fn Tables.state(edit self) -> List<u8> {
+  stored = @read_pieces(:state, 0)
+  copy (stored.strip_prefix(format) else stored)
+}
+
+pub fn Tables.set_state(edit self, bytes: [u8]) {
+  @write_pieces(:state, 0, concat([format, bytes]))
+}
+
+pub fn Tables.is_from_earlier_build(edit self) -> Bool {
+  not @read_pieces(:state, 0).starts_with(format)
+}
+
+pub fn Tables.upgrade(edit self) { @set_state(@state()) }
 
 fn name_hash(name: Str) -> Size { crc.crc32c(0, name) }
 

@@ -6,7 +6,7 @@ with Fs, Disk, FileInfo, FileControl = FakeDisk.new()
 const root = 1
 
 fn new_tree() -> Pager {
-  pager.create("db", 1)
+  pager.create("db", [Node.new(0)])
   pager.open("db")
 }
 
