@@ -267,6 +267,13 @@ test "damage to any page is reported, and nothing is freed because of it" with s
   })
 }
 
+// Replaces one page of the store, and leaves the ledger as it was.
+fn write_page(number: Int, contents: page.Page) {
+  var file = pages_file()
+  file[number * page.page_size..][..page.page_size].copy_from(page.encode(number, contents))
+  write_file("db/pages", file)
+}
+
 // Replaces one page of the store with the one in `source`.
 fn put_back(number: Int, source: [u8]) {
   var file = pages_file()
@@ -357,6 +364,18 @@ test "earlier builds refuse their own store once any command of this one has cha
     expect not would_earlier_builds_open()
     expect ok("step").ends_with("collection 1 is finished\n")
     expect ok("status").ends_with("freed by all collections: 2\n")
+  })
+}
+
+test "an earlier build's store that has lost its marks isn't collected" with scenarios {
+  with_store(() => {
+    write_file("db/pages", old_store)
+    write_page(5, :node(page.Node.new(0)))
+    damaged = pages_file()
+    expect run_command("db collect")
+      == damage_report("the work list has an entry that it shouldn't")
+    expect pages_file() == damaged
+    write_file("db/pages", old_store)
   })
 }
 
