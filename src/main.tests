@@ -379,6 +379,39 @@ test "an earlier build's store that has lost its marks isn't collected" with sce
   })
 }
 
+// A valid page that no table of the sample has.
+fn stray_leaf() -> page.Page {
+  var leaf = page.Node.new(0)
+  leaf.put((9, 9), "x")
+  :node(leaf)
+}
+
+test "no command changes an earlier build's store in which check finds damage" with scenarios {
+  with_store(() => {
+    write_file("db/pages", old_store)
+    write_page(each(1..=8), stray_leaf())
+    damaged = pages_file()
+    report = run_command("db check")
+    expect report.exit_code == 3
+    for chosen in Interrupted.all { expect run_command("db {chosen.command}") == report }
+    expect pages_file() == damaged
+    write_file("db/pages", old_store)
+  })
+}
+
+test "one change protects every page of an earlier build's store" with scenarios {
+  with_store(() => {
+    write_file("db/pages", each(EarlierBuild.all).pages())
+    _ = ok("step --work 1")
+    good = pages_file()
+    for number in 1..=8 {
+      write_page(number, stray_leaf())
+      expect run_command("db check") == stale_report(number)
+      write_file("db/pages", good)
+    }
+  })
+}
+
 test "any mix of commands on a small design agrees with the model" (seed: u32) with scenarios {
   set_time_limit(120s)
   with_store(() => {
