@@ -36,6 +36,6 @@
 - `list` and `show` print objects in the order that they were added.
 - Only `init` makes a store, and never over an existing one. Every command needs permission to write
   to it, and waits for its turn for as long as that takes.
-- A store from before the ledger of checksums is still read. Each of its pages is entered in the
-  ledger when it's next written. Once this build has made or changed a store, earlier builds
-  refuse it, saying that the collector's state can't be read.
+- An earlier build's store is still read. Its first change, even a step, also does all that `check`
+  does, and isn't made if that finds damage. Once this build has made or changed a store, earlier
+  builds refuse it, saying that the collector's state can't be read.

@@ -99,8 +99,9 @@ These say which calls are made. That the journal has the right pages, and that a
 loses nothing, is only tested.
 
 **Checked at run time.** Each page that's read from disk is checked against its own checksum, and
-against the ledger. The header has only its own. A store from before the ledger is protected a page
-at a time, as each is next written. The checksums are CRC-32C, which is for accidents and not attacks.
+against the ledger. The header has only its own. An earlier build's store gets a full ledger with its
+first change, once it has passed `check`. A page that was stale already is only noticed if it
+disagrees with the rest. The checksums are CRC-32C, which is for accidents and not attacks.
 
 **Only tested.**
 - The paged tables give the same answers as those sets, through commits, splits and merges.

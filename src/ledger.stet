@@ -28,18 +28,28 @@ fn Pager.load_sheet(self, seal: Seal) -> Sheet {
   sheet
 }
 
-// Returns none for a page that hasn't been written since before stores had a ledger.
+// Returns none for a page that an earlier build left out of the ledger.
 fn Pager.committed_checksum(edit self, number: Number) -> u32? fails Damaged | io.Error {
   checksum = @sheet(number / pages_per_sheet).checksums[number % pages_per_sheet]
   if checksum == 0 { none } else { checksum }
 }
 
-// Enters the changed pages in the ledger, which changes its sheets and the header in turn.
 fn Pager.update_ledger(edit self) {
-  numbers = @changed.keys().filter(number => @changed[number] is :node(_) | :free(_))
+  @enter(@changed.keys().filter(number => @changed[number] is :node(_) | :free(_)))
+}
+
+// Reads every page, and enters it as it is. Earlier builds left some or all of them out.
+pub fn Pager.complete_ledger(edit self) {
+  own = Set.of(@ledger_pages() + [0])
+  numbers = List.filled_by(@header().page_count, number => Number(number))
+  @enter(numbers.filter(number => not own.has(number)))
+}
+
+// Enters the pages in the ledger, which changes its sheets and the header in turn.
+fn Pager.enter(edit self, numbers: [Number]) {
   for index, group in numbers.group_by(number => Size(number / pages_per_sheet)) {
     for number in group {
-      checksum = page.checksum_of(number, @changed[number])
+      checksum = page.checksum_of(number, @page(number))
       @sheet(index).checksums[number % pages_per_sheet] = checksum
     }
 

@@ -159,6 +159,28 @@ test "a sheet that's three levels down is found again, and so is its lost write"
   }
 }
 
+test "a ledger is completed for a store of several sheets that had none" {
+  count = 2 * pages_per_sheet + 1
+  version = List.filled_by(count, number => match number {
+    0 => Page.header(Header { page_count: count, first_free: 2, ledger: none })
+    2 => Page.free(0)
+    else => Page.node(node(1))
+  })
+
+  Fs.files["db/pages"] =
+    List.filled_by(count, number => page.encode(number, version[number])).join([])
+  var pager = open("db")
+  pager.complete_ledger()
+  pager.commit()
+
+  pager = open("db")
+  for number in 1..count {
+    expect pager.committed_checksum(number) == page.checksum_of(number, version[number])
+  }
+
+  expect pager.ledger_pages() == [count, count + 1, count + 2]
+}
+
 test "a free page from an earlier commit isn't used" {
   create("db", leaves(1))
   change(5)

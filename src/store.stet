@@ -46,7 +46,12 @@ pub fn change<T: Owned, E>(folder: Path, work: fn(edit Store) -> T fails E) -> T
   claim if succeeds { Pager.commit returned _ }
 
   var store = open(folder)
-  if store.tables.is_from_earlier_build() { store.tables.upgrade() }
+  if store.tables.is_from_earlier_build() {
+    // Its ledger may be missing pages, so only the whole store can show that one is stale.
+    store.check()
+    store.tables.upgrade()
+  }
+
   before = store.collector
   answer = work(edit store)
   Store { tables, collector } = take store

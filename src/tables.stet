@@ -100,7 +100,10 @@ pub fn Tables.is_from_earlier_build(edit self) -> Bool {
   not @read_pieces(:state, 0).starts_with(format)
 }
 
-pub fn Tables.upgrade(edit self) { @set_state(@state()) }
+pub fn Tables.upgrade(edit self) {
+  @pager.complete_ledger()
+  @set_state(@state())
+}
 
 fn name_hash(name: Str) -> Size { crc.crc32c(0, name) }
 
