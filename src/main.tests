@@ -1,5 +1,6 @@
 // These tests run the real main on a simulated machine.
 import bytes
+import crc
 import random
 import sim
 import tasks
@@ -306,6 +307,47 @@ test "a page from before a step is reported, and nothing is freed because of it"
     put_back(number, after)
     expect ok("collect") == "freed 1; collection 1 is finished\n"
     expect ok("list") == "screen home\ncomponent card\nstyle blue\n"
+  })
+}
+
+// Runs the command, and returns the journal that a kill just before its end would have left.
+fn journal_of(command: Str) -> List<u8> {
+  before = pages_file()
+  _ = ok(command)
+  after = pages_file()
+
+  var journal = List<u8>()
+  journal.put_le64(u64(before.size / page.page_size))
+  for number, contents in after.chunks(page.page_size).list() {
+    if before.slice(number * page.page_size, (number + 1) * page.page_size) != contents {
+      journal.put_le64(u64(number))
+      journal.extend(contents)
+    }
+  }
+
+  journal.put_le32(crc.crc32c(0, journal))
+  journal
+}
+
+const stray_journal = "the journal is older or newer than the pages"
+
+// A backup that's copied over an earlier one keeps any journal that the earlier one caught.
+test "a journal from an earlier backup is reported, and the newer work isn't lost" with scenarios {
+  scenarios.run(main, autostart: false, () => {
+    _ = ok("init")
+    journal = journal_of("add screen home")
+    write_file("db/journal", journal)
+    expect ok("list") == "screen home\n"
+
+    _ = ok("add style photo home")
+    _ = ok("put photo", "x".repeat(50_000))
+    newest = pages_file()
+    write_file("db/journal", journal)
+    for command in ["list", "check", "add style red home", "collect"] {
+      expect run_command("db {command}") == damage_report(stray_journal)
+    }
+
+    expect pages_file() == newest
   })
 }
 
