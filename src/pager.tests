@@ -1,3 +1,4 @@
+import random
 import system { FakeDisk }
 
 with Fs, Disk, FileInfo, FileControl = FakeDisk.new()
@@ -88,6 +89,47 @@ test "a journal overrides a torn page, and is refused if it's damaged itself" {
   if each(true, false) { journal[20] ^= 1 } else { journal.truncate(each(0, 3, 12, 4000)) }
   Fs.files["db/journal"] = journal
   expect levels() fails Damaged { what: "the journal doesn't match its checksum" }
+}
+
+// The files between two commands, what they hold, and the level of the last change that succeeded.
+data Backup { pages: List<u8>, journal: List<u8>?, levels: List<u8>, done: u8 }
+
+// Makes changes with rising levels. Most fail at some point, and the power may be cut after any.
+fn backups_through_faults(seed: u32) -> List<Backup> {
+  create("db", leaves(1))
+  var backups = List<Backup>(), done: u8 = 0, rng = random.new(seed)
+  for level in u8(1)..=12 {
+    Fs.failing_changes = [rng.below(18)]
+    {
+      change(level)
+      done = level
+    } catch io.Error(_) {}
+
+    Fs.failing_changes = []
+    if rng.below(3) == 0 { Disk.restart(rng.below(10)) }
+    found = levels()
+    expect found[0] >= done
+    backups.push(Backup {
+      pages: Fs.files["db/pages"],
+      journal: Fs.files.get("db/journal"),
+      levels: found,
+      done,
+    })
+  }
+
+  backups
+}
+
+test "a journal beside the pages of any other time is reported, or loses no change" (seed: u32) {
+  backups = backups_through_faults(seed)
+  for first in backups {
+    Fs.files["db/journal"] = first.journal else continue
+    for second in backups {
+      Fs.files["db/pages"] = second.pages
+      found = levels() catch Damaged(_) { continue }
+      expect found == first.levels and found[0] >= second.done
+    }
+  }
 }
 
 test "a file that was cut short is noticed" {
