@@ -18,8 +18,8 @@
 5. I can keep editing during a collection. A step does no more work than I asked for, and commands
    that run at the same time take turns.
 6. When I ask why an object was kept, I get a chain of links that really leads to it from a screen.
-7. A damaged page is reported, and never acted on. That includes a page that's older or newer than
-   the rest, as a lost write or a backup of a busy store leaves.
+7. A damaged page is reported, and never acted on. That includes a page or a journal that's
+   older or newer than the rest, as a lost write or a backup of a busy store leaves.
 
 ## Other rules
 - A name is unique in the store, and is compared byte for byte. It can't be blank or have control

@@ -59,7 +59,9 @@ It's 3 if a file can't be used or is damaged. The change may then have been save
   has the ledger's. So a page that's left over from another commit is reported as damage. A store
   that's put back whole is just an earlier store, and can't be told from one.
 - Each edit or step is saved as the file `journal` before any page is overwritten. A journal that's
-  left by a crash is part of the store, so copy the whole folder, between commands.
+  left by a crash is part of the store, so copy the whole folder, between commands, to a new place.
+- Commits are numbered, and a journal that's older or newer than `pages` is reported as damage. A
+  copy made over another can leave one. Move it out of the folder, and run `check`.
 - During marking, an edit first marks both ends of its link. It searches backward from an unmarked
   end for a marked object, and if there's none, that end is garbage. The search is usually short, but
   can cover everything that leads to the object.

@@ -313,6 +313,7 @@ test "a page from before a step is reported, and nothing is freed because of it"
 // Runs the command, and returns the journal that a kill just before its end would have left.
 fn journal_of(command: Str) -> List<u8> {
   before = pages_file()
+  :header(settled) = stored_page(0) else panic("page 0 is the header")
   _ = ok(command)
   after = pages_file()
 
@@ -325,6 +326,7 @@ fn journal_of(command: Str) -> List<u8> {
     }
   }
 
+  journal.put_le64(u64(settled.commit))
   journal.put_le32(crc.crc32c(0, journal))
   journal
 }
@@ -377,6 +379,29 @@ test "a store from before the ledger still works, and is protected from its next
     put_back(number, after)
     expect ok("collect") == "freed 2; collection 1 is finished\n"
     expect ok("list") == live_objects
+  })
+}
+
+// What a kill left of the next four units. The first has no header.
+const old_journal: [u8] = embed "golden/before-the-ledger.journal"
+const first_ledger_journal: [u8] = embed "golden/first-ledger.journal"
+
+fn EarlierBuild.journal(self) -> List<u8> {
+  copy if self is :before_the_ledger { old_journal } else { first_ledger_journal }
+}
+
+test "an earlier build's journal is finished once, and then no longer fits" with scenarios {
+  scenarios.run(main, autostart: false, () => {
+    build = each(EarlierBuild.all)
+    write_file("db/pages", build.pages())
+    write_file("db/journal", build.journal())
+
+    // Marking takes twelve units in all.
+    expect ok("step --work 3") == "freed 0; collection 1 is marking\n"
+    expect ok("step --work 1") == "freed 0; collection 1 is sweeping\n"
+    expect ok("check") == "ok\n"
+    write_file("db/journal", build.journal())
+    expect run_command("db collect") == damage_report(stray_journal)
   })
 }
 

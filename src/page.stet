@@ -20,8 +20,9 @@ pub type Number = Size
 pub type Key = (Size, Size)
 
 // Page 0. It's never free, so a `first_free` or a `free` link of 0 ends the list of free pages.
-// Stores from before there was a ledger have zeros in its place, which read as none.
-pub data Header { page_count: Number, first_free: Number, ledger: Seal? }
+// `commit` is the number of the commit that wrote it. Earlier builds left zeros in its place, and
+// the earliest in the ledger's too, which read as none.
+pub data Header { page_count: Number, first_free: Number, ledger: Seal?, commit: Size = 0 }
 
 // Where a sheet of the ledger is, and the checksum that it has to have.
 pub data Seal { number: Number, checksum: u32 } where number > 0
@@ -160,6 +161,7 @@ pub fn encode(number: Number, page: Page) -> List<u8> {
       leb128.put(edit bytes, u64(header.page_count))
       leb128.put(edit bytes, u64(header.first_free))
       put_seal(edit bytes, header.ledger)
+      leb128.put(edit bytes, u64(header.commit))
     }
     :node(node) => {
       bytes.extend(['N', node.level])
@@ -201,6 +203,7 @@ fn parse(body: [u8]) -> Page? {
         page_count: input.varint_size(),
         first_free: input.varint_size(),
         ledger: parse_seal(edit input),
+        commit: input.varint_size(),
       })
     }
     'N' => :node(try parse_node(edit input))

@@ -19,6 +19,8 @@ pub type Pager {
   file: io.File,
   // The pages below this number were synced to the file by a commit that finished.
   settled_count: Number,
+  // That commit's number, if a journal has later ones. Otherwise it's the header's.
+  settled_commit: Size?,
   changed: Map<Number, Page>,
   cached: Map<Number, Page> = Map(),
   // The ledger's sheets that have been read, by their place in it.
@@ -70,27 +72,50 @@ pub fn open(folder: Path) -> Pager {
 
   journal = io.read(journal_path(folder)) catch io.Error { reason: :missing, .. } {
     settled_count = file.size() / page_size
-    return Pager { folder, file, settled_count, changed: Map() }
+    return Pager { folder, file, settled_count, settled_commit: none, changed: Map() }
   }
 
-  (settled_count, changed) = decode_journal(journal)
-  Pager { folder, file, settled_count, changed }
+  (settled_count, settled_commit, changed) = decode_journal(journal)
+  pager = Pager { folder, file, settled_count, settled_commit, changed }
+  pager.check_journal_follows(settled_commit)
+  pager
 }
 
-// A journal has the settled count, then each page's number and bytes, and last a checksum.
+// The file has to be at the settled commit, or at one that's in the journal. A backup or a restore
+// can leave any other journal, which would undo newer work or skip some.
+fn Pager.check_journal_follows(self, settled_commit: Size) {
+  // A crash may have torn the file's header, and then the journal is what mends it.
+  in_file = commit_in(@load_version(0, none)) catch Damaged(_) { return }
+  latest = if @changed.get(0) is some(header) { commit_in(header) } else { settled_commit }
+  if not settled_commit <= in_file <= latest {
+    fail Damaged { what: "the journal is older or newer than the pages" }
+  }
+}
+
+fn commit_in(first_page: Page) -> Size {
+  :header(header) = first_page else fail wrong_kind(0)
+  header.commit
+}
+
+// A journal has the settled count, then each page's number and bytes, the settled commit's number,
+// and last a checksum. Earlier builds' lack that number.
 const record_size = 8 + page_size
 
 // The journal's record with this index is of `bytes`, which belong at the offset `at`.
 spec fn is_record(journal: [u8], index: Int, at: Int, bytes: [u8]) -> Bool {
   start = 8 + index * record_size
   0 <= index
-    and start + record_size <= journal.size - 4
+    and start + record_size <= journal.size - 12
     and at == little_endian(journal[start..start + 8]) * page_size
     and bytes == journal[start + 8..start + record_size]
 }
 
-fn encode_journal(settled_count: Number, pages: Map<Number, Page>) -> List<u8> {
-  claim result.size == 12 + pages.size * record_size
+fn encode_journal(
+  settled_count: Number,
+  settled_commit: Size,
+  pages: Map<Number, Page>,
+) -> List<u8> {
+  claim result.size == 20 + pages.size * record_size
 
   var bytes = List<u8>()
   bytes.put_le64(u64(settled_count))
@@ -99,6 +124,7 @@ fn encode_journal(settled_count: Number, pages: Map<Number, Page>) -> List<u8> {
     bytes.append(page.encode(number, pages[number]))
   }
 
+  bytes.put_le64(u64(settled_commit))
   bytes.put_le32(crc.crc32c(0, bytes))
   bytes
 }
@@ -110,12 +136,12 @@ fn record_at(journal: [u8], index: Int) -> [u8] {
 }
 
 fn number_in(bytes: [u8]) -> Number {
-  Number.of(bytes.load_le64(0)) else fail Damaged { what: "the journal has a bad page number" }
+  Number.of(bytes.load_le64(0)) else fail Damaged { what: "the journal has a bad number" }
 }
 
-fn decode_journal(journal: [u8]) -> (Number, Map<Number, Page>) {
+fn decode_journal(journal: [u8]) -> (Number, Size, Map<Number, Page>) {
   end = journal.size - 4
-  if end % record_size != 8 or journal.le32(end) != crc.crc32c(0, journal[..end]) {
+  if end % record_size is not 8 | 16 or journal.le32(end) != crc.crc32c(0, journal[..end]) {
     fail Damaged { what: "the journal doesn't match its checksum" }
   }
 
@@ -126,7 +152,8 @@ fn decode_journal(journal: [u8]) -> (Number, Map<Number, Page>) {
     pages[number] = page.decode(number, record[8..])
   }
 
-  (number_in(journal), pages)
+  settled_commit = if end % record_size == 16 { number_in(journal[end - 8..]) } else { 0 }
+  (number_in(journal), settled_commit, pages)
 }
 
 // Makes every change durable. If it fails, the next `open` finds all of them or none.
@@ -164,7 +191,7 @@ pub fn Pager.commit(take self) {
     file.name == @file.name
       and io.File.write_at never failed
       and last encode_journal returned made
-      and made.size == 12 + io.File.write_at.calls.size * record_size
+      and made.size == 20 + io.File.write_at.calls.size * record_size
   }
 
   // Nothing that's been written is cut off, and the journal stays until the pages are synced.
@@ -177,9 +204,11 @@ pub fn Pager.commit(take self) {
   if @changed.is_empty() { return }
 
   @update_ledger()
+  header = @header()
+  @put(0, :header(Header { ..header, commit: header.commit + 1 }))
 
   // A journal that `open` found is saved again too, since its writer may have died before the sync.
-  journal = encode_journal(@settled_count, @changed)
+  journal = encode_journal(@settled_count, @settled_commit else header.commit, @changed)
   io.save(journal_path(@folder), journal)
 
   // After a failed sync, blocks that were new to the file can't be trusted even if they're written

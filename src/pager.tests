@@ -39,7 +39,7 @@ test "a store isn't created over another" {
 }
 
 test "a store isn't created beside another's journal" {
-  Fs.files["db/journal"] = encode_journal(2, Map())
+  Fs.files["db/journal"] = encode_journal(2, 0, Map())
   expect create("db", leaves(1)) fails io.Error { reason: :exists, .. }
 }
 
@@ -81,7 +81,7 @@ test "the commit after a failed one keeps its pages through a power cut" {
 
 test "a journal overrides a torn page, and is refused if it's damaged itself" {
   create("db", leaves(1))
-  var journal = encode_journal(3, Map.of_pairs([(Number(1), Page.node(node(7)))]))
+  var journal = encode_journal(3, 0, Map.of_pairs([(Number(1), Page.node(node(7)))]))
   Fs.files["db/pages"][page_size + 9] ^= 1
   Fs.files["db/journal"] = journal
   expect levels() == [7]
@@ -89,6 +89,17 @@ test "a journal overrides a torn page, and is refused if it's damaged itself" {
   if each(true, false) { journal[20] ^= 1 } else { journal.truncate(each(0, 3, 12, 4000)) }
   Fs.files["db/journal"] = journal
   expect levels() fails Damaged { what: "the journal doesn't match its checksum" }
+}
+
+test "a journal mends a torn header" {
+  create("db", leaves(1))
+  var pager = open("db")
+  header = Header { ..pager.header(), commit: 1 }
+  _ = take pager
+  Fs.files["db/journal"] = encode_journal(3, 0, Map.of_pairs([(Number(0), Page.header(header))]))
+  Fs.files["db/pages"][9] ^= 1
+  change(5)
+  expect levels() == [5, 5, 5] and not io.exists("db/journal")
 }
 
 // The files between two commands, what they hold, and the level of the last change that succeeded.
