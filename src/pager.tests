@@ -79,6 +79,16 @@ test "the commit after a failed one keeps its pages through a power cut" {
   expect levels() == expected
 }
 
+test "what's read after a failed commit is still there after a power cut" {
+  create("db", leaves(1))
+  Fs.failing_changes = [each(0..14)]
+  change(5) catch _ {}
+  Fs.failing_changes = []
+  seen = levels()
+  Disk.restart(each(0..10))
+  expect levels() == seen
+}
+
 test "a journal overrides a torn page, and is refused if it's damaged itself" {
   create("db", leaves(1))
   var journal = encode_journal(3, 0, Map.of_pairs([(Number(1), Page.node(node(7)))]))
