@@ -52,7 +52,13 @@ pub fn open(folder: Path) -> Pager {
   claim if succeeds { result.folder == folder }
 
   // It changes no file.
-  claim never uses files except [files.read, io.open_to_write, io.lock, io.File.lock]
+  claim never uses files except [
+    files.read,
+    io.open_to_write,
+    io.lock,
+    io.File.lock,
+    io.sync_parent,
+  ]
   claim before io.open_to_write(_, may_create, _) { not may_create }
 
   // It only looks for a journal, or measures the file, once the store is its own.
@@ -62,6 +68,11 @@ pub fn open(folder: Path) -> Pager {
 
   claim before io.read(path, _) { path == journal_path(folder) and io.File.lock returned _ }
   claim before io.File.size(_) { io.File.lock returned _ }
+
+  // A power cut can't take away a journal that it has used.
+  claim if succeeds {
+    after io.read(path, _) returned _ { io.sync_parent(path) returned _ }
+  }
 
   file = io.open_to_write(pages_path(folder), create: false)
 
@@ -75,6 +86,8 @@ pub fn open(folder: Path) -> Pager {
     return Pager { folder, file, settled_count, settled_commit: none, changed: Map() }
   }
 
+  // Its writer may have died before the name was durable.
+  io.sync_parent(journal_path(folder))
   (settled_count, settled_commit, changed) = decode_journal(journal)
   pager = Pager { folder, file, settled_count, settled_commit, changed }
   pager.check_journal_follows(settled_commit)
@@ -207,7 +220,7 @@ pub fn Pager.commit(take self) {
   header = @header()
   @put(0, :header(Header { ..header, commit: header.commit + 1 }))
 
-  // A journal that `open` found is saved again too, since its writer may have died before the sync.
+  // This takes the place of any journal that `open` found, whose pages are among the changed ones.
   journal = encode_journal(@settled_count, @settled_commit else header.commit, @changed)
   io.save(journal_path(@folder), journal)
 
