@@ -1,0 +1,24 @@
+#!/bin/sh
+# Applies a large batch during marking with the built program, $PROGRAM. It runs in an empty folder.
+set -eu
+
+count=50000
+gc() { "$PROGRAM" db "$@"; }
+
+# Each style is four links below the screen. An old theme, which much other garbage uses, links to
+# all of them too, so a search backward from any style wanders through that garbage.
+gc init
+awk -v count="$count" 'BEGIN {
+  print "add screen home\nadd component old-theme"
+  for (i = 0; i < count; i++) {
+    print "add component old" i "\nlink old" i " old-theme"
+    print "add component panel" i " home\nadd component card" i " panel" i
+    print "add component button" i " card" i "\nadd style s" i " button" i "\nlink old-theme s" i
+  }
+}' | gc apply
+
+gc start > /dev/null
+awk -v count="$count" 'BEGIN { for (i = 0; i < count; i++) print "link home s" i }' |
+  timeout 60 "$PROGRAM" db apply || { echo "the batch failed, or took over a minute"; exit 1; }
+[ "$(gc collect)" = "freed $((count + 1)); collection 1 is finished" ]
+[ "$(gc check)" = ok ]
