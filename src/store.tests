@@ -1,5 +1,7 @@
+import random
 import system { FakeDisk }
 import ./audit { Fault }
+import ./batch
 import ./graph { Work }
 
 with Fs, Disk, FileInfo, FileControl = FakeDisk.new()
@@ -44,4 +46,44 @@ test "check finds marks, work and counts that would mislead the collector" {
   }
 
   expect design.check() fails Damaged { what: slip.fault.what }
+}
+
+// The objects s1 and up hang from the screen s0 in chains, and g0 and up are garbage. Each piece of
+// garbage links to a hub, which may be of either kind, and a hub links to each live object.
+fn tangled_design(edit rng: random.Rng, count: Int) -> Text {
+  chain_size = 1 + rng.below(12)
+  var text = "add screen s0\nadd style g0\n"
+  for at in 1..count {
+    parent = if at % chain_size == 0 { 0 } else { at - 1 }
+    text.add("add style s{at} s{parent}\nadd style g{at}\n")
+  }
+
+  hubs = List.filled_by(2, _ => "{["s", "g"][rng.below(2)]}{rng.below(count)}")
+  for at in 0..count {
+    text.add("link g{at} {hubs[rng.below(2)]}\nlink {hubs[rng.below(2)]} s{at}\n")
+  }
+
+  text
+}
+
+test "however a batch edits during marking, it only searches the design a few times" (seed: u32) {
+  count = 300
+  var rng = random.new(seed)
+  tables.create("db")
+  var design = open("db")
+  batch.apply(edit design, tangled_design(edit rng, count))
+  design.start()
+  _ = design.step(rng.below(20))
+
+  edits = List.filled_by(count, at => match rng.below(3) {
+    0 => "link s{rng.below(count)} s{rng.below(count)}"
+    1 => "add style new{at} s{rng.below(count)}"
+    else => "link s0 s{at}\nmove s{at} s0 s{rng.below(count)}"
+  })
+
+  batch.apply(edit design, edits.join("\n"))
+  graph = design.tables.plain_graph()
+  expect design.tables.backlinks_read <= 3 * (graph.objects.size + graph.links.size)
+  expect design.collector.total_freed == 0
+  design.check()
 }

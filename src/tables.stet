@@ -23,7 +23,10 @@ const marks_per_entry = 512
 // front, so it refuses the store, which it would otherwise damage.
 const format = "designgc 2"
 
-pub type Tables { pager: Pager }
+pub type Tables {
+  pager: Pager,
+  pub readonly backlinks_read: Size = 0,  // by the collector and its searches, since `open`
+}
 
 fn Table.new_root(self) -> Node {
   var leaf = Node.new(0)
@@ -178,7 +181,12 @@ pub Tables is Graph {
   }
 
   fn first_target(edit self, from: Id, least: Id) -> Id? { @first_in_row(:links, from, least) }
-  fn first_source(edit self, to: Id, least: Id) -> Id? { @first_in_row(:backlinks, to, least) }
+
+  fn first_source(edit self, to: Id, least: Id) -> Id? {
+    @backlinks_read += 1
+    @first_in_row(:backlinks, to, least)
+  }
+
   fn has_link(edit self, from: Id, to: Id) -> Bool { @first_in_row(:links, from, to) == to }
 
   fn add_link(edit self, from: Id, to: Id) {
