@@ -31,6 +31,7 @@
 - An object that's added, or loses its last link, during a collection lasts until the next one.
 - Until the sweep gets to it, garbage still appears in `list` and `show`, perhaps with some links
   gone. `get` and `put` refuse it from the start of the collection.
+- `apply` may bring marking forward, even to its end. It never frees anything.
 - `start` is refused while a collection is running, and `step` does nothing when none is.
 - `step` and `collect` print what that command freed. `status` has the whole collection's count.
 - `list` and `show` print objects in the order that they were added.

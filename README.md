@@ -64,7 +64,8 @@ It's 3 if a file can't be used or is damaged. The change may then have been save
   copy made over another can leave one. Move it out of the folder, and run `check`.
 - During marking, an edit first marks both ends of its link. It searches backward from an unmarked
   end for a marked object, and if there's none, that end is garbage. The search is usually short, but
-  can cover everything that leads to the object.
+  can cover everything that leads to the object. `apply` does as much marking as it does searching, so
+  a large batch can't repeat a long search for each of its edits.
 
 On a million objects with 2.7 million random links, a 99 MB file, an edit or a `why` took a few
 milliseconds, and a whole collection took 73 s in 11 MB of memory. Importing them with one `apply`

@@ -27,7 +27,7 @@ pub fn apply(edit design: Store, input: [u8]) {
     if words.is_empty() { continue }
     change = parse(words.map(word => word[..]))
       else fail BadLine { number, message: "it isn't an edit" }
-    design.apply(change) catch Refusal(refusal) {
+    design.apply_in_batch(change) catch Refusal(refusal) {
       fail BadLine { number, message: refusal.message() }
     }
   }

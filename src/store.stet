@@ -104,6 +104,23 @@ pub fn Store.apply(edit self, change: Edit) {
   }
 }
 
+// Like `apply`, but it then does a unit of marking for each link that the edit had to search. Edits
+// could otherwise search the same objects again and again. This way, marking ends first.
+pub fn Store.apply_in_batch(edit self, change: Edit) {
+  // It never sweeps, so only steps free objects.
+  claim before Collector.advance(state) { state.phase is :marking }
+
+  before = @tables.backlinks_read
+  @apply(change)
+  searched = @tables.backlinks_read - before
+  with Graph = edit @tables {
+    for _ in 0..searched {
+      if @collector.phase is not :marking { break }
+      @collector.advance()
+    }
+  }
+}
+
 fn Store.add(edit self, object: Object) -> Id {
   name = object.name
   if name.is_blank() or name.chars.any(c => c.is_unsafe_to_print()) { fail Refusal.bad_name }
