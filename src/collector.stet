@@ -129,8 +129,18 @@ pub fn Collector.start(edit self) {
   Graph.put_work(Work { id: root, next_target: 0 })
 }
 
-// Does one unit of work, which changes at most one link, mark, object or piece of contents.
+// Does one unit of work.
 pub fn Collector.advance(edit self) {
+  // It changes at most one link, mark, object or piece of contents.
+  claim Graph.remove_link.calls.size
+      + Graph.mark.calls.size
+      + Graph.unmark.calls.size
+      + Graph.remove_object.calls.size
+      + Graph.remove_piece.calls.count(call => call.result == true)
+    <= 1
+  claim never uses Graph.add_link
+  claim never uses Graph.add_object
+
   match @phase {
     :idle => {}
     :marking => @advance_marking()

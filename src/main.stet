@@ -55,6 +55,14 @@ fn apply(folder: Path, change: Edit) { store.change(folder, (edit design) => des
 fn print(output: [u8]) { io.with_stdout(add => add(output)) }
 
 fn run(folder: Path, command: Command) {
+  // Only `init` makes a store, and neither a question nor a refused command changes one.
+  claim if command is not :init { pager.create never called }
+  claim if command is :get(_) | :status | :why(_) | :list | :show(_) | :check {
+    pager.Pager.commit never called
+  }
+
+  claim if fails Refusal(_) or fails BadLine(_) { pager.Pager.commit never called }
+
   match command {
     :init => tables.create(folder)
     :add(kind, name, from) => apply(folder, :add(kind, name, from))

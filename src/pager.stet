@@ -33,6 +33,9 @@ fn journal_path(folder: Path) -> Path { "{folder}/journal" }
 
 // Makes a store whose pages from 1 up are `roots`. It fails if there's one already.
 pub fn create(folder: Path, roots: [Node]) {
+  // It never writes over a file.
+  claim never uses files except [files.read, io.make_folders, io.save_new]
+
   // A journal that has lost its store would be taken for this one's.
   if io.exists(journal_path(folder)) { fail io.error(journal_path(folder), :exists) }
 
