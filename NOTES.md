@@ -7,6 +7,8 @@
   collections, any object that's still stored can be linked again.
 - **How does a screen go away?** The spec doesn't say. `retire` turns it into an ordinary component,
   which lasts only as long as some other screen reaches it.
+- **May `add` name the new object as its own FROM?** Today `add style x x` makes an object that links
+  only to itself, which the next collection frees. It's likelier a slip, and could be refused.
 
 ## Rules that must always hold
 1. Nothing that a screen can reach is ever freed or loses a part, even if its only link moves during

@@ -22,7 +22,7 @@ pub fn Design.has_link(self, from: Str, to: Str) -> Bool {
 pub fn Design.apply(edit self, words: [Text]) -> Bool {
   match words.map(word => word[..])[..] {
     ["add", kind, name] if not @items.has(name) => @items[name] = Item { kind }
-    ["add", kind, name, from] if not @items.has(name) and @may_use(from) => {
+    ["add", kind, name, from] if not @items.has(name) and (from == name or @may_use(from)) => {
       @items[name] = Item { kind }
       @items[from].targets.add(name)
     }

@@ -47,7 +47,10 @@ fn Session.any_edit(edit self) -> List<Text> {
   (from, to) = @any_link()
   match @rng.below(10) {
     0 => ["add", kind, if @rng.below(2) == 0 { @new_name() } else { @any_name() }]
-    1 => ["add", kind, @new_name(), from]
+    1 => {
+      name = @new_name()
+      ["add", kind, name, if @rng.below(8) == 0 { name } else { from }]
+    }
     2 | 3 => ["link", from, @any_name()]
     4 | 5 => ["unlink", from, to]
     6 => [
