@@ -141,14 +141,16 @@ fn backups_through_faults(seed: u32) -> List<Backup> {
   backups
 }
 
-test "a journal beside the pages of any other time is reported, or loses no change" (seed: u32) {
+test "a journal beside the pages of any other time is reported at once, or loses nothing" (
+  seed: u32,
+) {
   backups = backups_through_faults(seed)
   for first in backups {
     Fs.files["db/journal"] = first.journal else continue
     for second in backups {
       Fs.files["db/pages"] = second.pages
-      found = levels() catch Damaged(_) { continue }
-      expect found == first.levels and found[0] >= second.done
+      _ = open("db") catch Damaged(_) { continue }
+      expect levels() == first.levels and first.levels[0] >= second.done
     }
   }
 }
