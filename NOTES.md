@@ -9,6 +9,9 @@
   which lasts only as long as some other screen reaches it.
 - **May `add` name the new object as its own FROM?** Today `add style x x` makes an object that links
   only to itself, which the next collection frees. It's likelier a slip, and could be refused.
+- **Should a change that the disk has no room for be undone?** Once its journal is saved, it stands.
+  If `pages` then can't grow, the store can be read, but every change and step fails until there's
+  room. Reserving the room first would refuse just that change.
 
 ## Rules that must always hold
 1. Nothing that a screen can reach is ever freed or loses a part, even if its only link moves during
@@ -39,6 +42,8 @@
 - `list` and `show` print objects in the order that they were added.
 - Only `init` makes a store, and never over an existing one. Every command needs permission to write
   to it, and waits for its turn for as long as that takes.
+- The journal gets the system's default permissions, and not those of `pages`. To keep a store
+  private, restrict its folder.
 - An earlier build's store is still read. Its first change, even a step, also does all that `check`
   does, and isn't made if that finds damage. Once this build has made or changed a store, earlier
   builds refuse it, saying that the collector's state can't be read.

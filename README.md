@@ -64,8 +64,8 @@ It's 3 if a file can't be used or is damaged. The change may then have been save
   copy made over another can leave one. Move it out of the folder, and run `check`.
 - During marking, an edit first marks both ends of its link. It searches backward from an unmarked
   end for a marked object, and if there's none, that end is garbage. The search is usually short, but
-  can cover everything that leads to the object. `apply` does as much marking as it does searching, so
-  a large batch can't repeat a long search for each of its edits.
+  can cover everything that leads to the object. `apply` does as much marking as it does searching,
+  so a large batch can't repeat a long search for each of its edits.
 
 On a million objects with 2.7 million random links, a 99 MB file, an edit or a `why` took a few
 milliseconds, and a whole collection took 73 s in 11 MB of memory. Importing them with one `apply`
@@ -89,14 +89,21 @@ steps, when it runs on plain sets in memory. They're about calls that don't pani
 
 The collector's proofs assume sound marks, counts and a sound work list. A new store has those, and
 each operation keeps them. `check` tests them in a real store, by an audit that's proved to pass
-exactly the sound ones. Copying the tables for that audit is only tested.
+exactly the sound ones. Copying the tables for that audit is only tested. So are two things that the
+proofs take as given: that `add` and `retire` keep the list of screens that marking starts from, and
+that the collector's state is saved with each change.
 
 **Steps and commits.** These are proved of the program as it's built.
-- A step does no more units than it's asked for, and no fewer unless the collection ends.
+- A step does no more units than it's asked for, and no fewer unless the collection ends. A unit
+  changes at most one link, mark, object or piece of contents. The units that `apply` does are all
+  marking.
 - A commit saves this store's `journal` durably before it touches `pages`. It then writes each of the
   journal's records in its place, syncs `pages`, and only then removes the journal.
-- A change that succeeds has committed, and only `init` and a commit write to a store. A command
-  takes the lock on `pages` before it looks for a journal.
+- A change that succeeds has committed. A refused command never commits, and nor do `get`, `status`,
+  `why`, `list`, `show` and `check`. Only `init` and a commit write to a store, and `init` never
+  writes over a file.
+- A command takes the lock on `pages` before it looks for a journal, and syncs the name of any that
+  it finds before it goes on.
 
 These say which calls are made. That the journal has the right pages, and that a crash therefore
 loses nothing, is only tested.
@@ -105,6 +112,10 @@ loses nothing, is only tested.
 against the ledger. The header has only its own. An earlier build's store gets a full ledger with its
 first change, once it has passed `check`. A page that was stale already is only noticed if it
 disagrees with the rest. The checksums are CRC-32C, which is for accidents and not attacks.
+
+A journal is checked against the commit number in the file's header. That can't catch a stray one if
+the header is damaged too, if earlier builds wrote both, or if it's from another store or copy that
+happens to be at the same number.
 
 **Only tested.**
 - The paged tables give the same answers as those sets, through commits, splits and merges.
@@ -116,5 +127,8 @@ disagrees with the rest. The checksums are CRC-32C, which is for accidents and n
 - Edits and steps are whole and durable through simulated kills, power cuts and disk failures, and
   through real kills. Commands that run at once take turns.
 - The ledger notices any mix of two commits' pages, and a full cache loses no change.
+- A journal beside the pages of another time is reported, or else loses no change.
+- A batch's searches cover the design only a few times in all.
+- Earlier builds refuse a store that this one has written.
 
 slow/million.sh runs the largest test, on a million objects.
