@@ -1,0 +1,33 @@
+// Objects with their kinds and links, as they were at one time.
+import ./graph { Id, Kind }
+
+pub data Record { kind: Kind, targets: List<Id> = [] }
+
+// The records are in the order that their objects were added.
+pub data Snapshot { records: Map<Id, Record> = Map() }
+
+pub fn Snapshot.screens(self) -> List<Id> {
+  @records.keys().filter(id => @records[id].kind is :screen)
+}
+
+// Returns the starts and all that they lead to, without entering any of `barred`. Each object comes
+// after one that links to it, unless it's a start.
+pub fn Snapshot.reach(self, starts: [Id], barred: Set<Id> = Set()) -> Set<Id> {
+  // A Set keeps its order, so this is the search's queue too.
+  var reached = Set.of(starts.filter(id => not barred.has(id))), visited = 0
+  while visited < reached.size {
+    for target in @records[reached.key_at(visited)].targets {
+      if not barred.has(target) { reached.add(target) }
+    }
+
+    visited += 1
+  }
+
+  reached
+}
+
+pub fn Snapshot.only(take self, ids: Set<Id>) -> Snapshot {
+  var records = take @records
+  records.retain((id, _) => ids.has(id))
+  Snapshot { records }
+}
