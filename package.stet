@@ -6,6 +6,7 @@ limits src/main.stet
   only src/pager may use files
 
   // The proofs in src/guarantees.stet cover the collector's edits, so nothing may go around it.
-  only src/collector may use src/graph.Graph except src/graph.Graph.has_link, src/graph.Graph.first_source
+  only src/collector may use src/graph.Graph except src/graph.Graph.has_link, src/graph.Graph.first_source, src/graph.Graph.is_screen
   only src/collector, src/routes, src/store may use src/graph.Graph.has_link
   only src/collector, src/routes may use src/graph.Graph.first_source
+  only src/routes may use src/graph.Graph.is_screen

@@ -22,6 +22,7 @@ pub port Graph {
   first_object(least: Id) -> Id? fails Damaged | io.Error
   add_object(id: Id, object: Object) fails Damaged | io.Error
   remove_object(id: Id) fails Damaged | io.Error
+  is_screen(id: Id) -> Bool fails Damaged | io.Error
 
   // Removes one piece of an object's contents. Returns false if there was none.
   remove_piece(id: Id) -> Bool fails Damaged | io.Error

@@ -5,6 +5,7 @@ import ./graph { Graph, Id, Object, Work }
 
 pub data PlainGraph {
   objects: Set<Id> = Set(),
+  screens: Set<Id> = Set(),
   pieces: Map<Id, Size> = Map(),  // how many pieces of contents an object has
   links: Set<(Id, Id)> = Set(),
   marks: Set<Id> = Set(),
@@ -19,8 +20,17 @@ pub PlainGraph is Graph {
     @objects.keys().filter(id => id >= least).min()
   }
 
-  fn add_object(edit self, id: Id, _object: Object) { @objects.add(id) }
-  fn remove_object(edit self, id: Id) { @objects.swap_remove(id) }
+  fn add_object(edit self, id: Id, object: Object) {
+    @objects.add(id)
+    if object.kind is :screen { @screens.add(id) }
+  }
+
+  fn remove_object(edit self, id: Id) {
+    @objects.swap_remove(id)
+    @screens.swap_remove(id)
+  }
+
+  fn is_screen(self, id: Id) -> Bool { @screens.has(id) }
 
   fn remove_piece(edit self, id: Id) -> Bool {
     count = @pieces.get(id) else return false

@@ -1,46 +1,55 @@
 // What's proved about the search behind `why`.
-import ./graph { Graph, Id, root }
-import ./guarantees { is_reachable }
-import ./only_garbage { no_screen_reaches }
+import ./graph { Graph, Id }
 import ./plain_graph { PlainGraph }
 import ./routes { Group, has_links, is_chain, is_closed, try_start }
 
 // A chain that it gives really leads from a screen to the object. If it gives none, there's none.
 pub fn from_screen(edit graph: PlainGraph, id: Id) -> List<Id>? {
-  proved require id != root
   claim succeeds and identical(graph, old graph)
   claim if succeeds and result is some(route) {
-    route.size > 0 and graph.links.has((root, route[0])) and route[route.size - 1] == id
+    route.size > 0 and graph.screens.has(route[0]) and route[route.size - 1] == id
   }
 
   claim if succeeds and result is some(route) { is_chain(graph.links, route) }
-  claim if succeeds and result is none { not is_reachable(graph, id) }
+  claim every chain: Group {
+    if succeeds and result is none and ends_at(graph, chain, id) {
+      not graph.screens.has(chain.ids[0])
+    }
+  }
 
   found = with Graph = edit graph { routes.from_screen(id) }
   prove has_links(graph.links)
-  prove every try_start(member, _) returned is_screen {
-    is_screen == graph.links.has((root, member))
-  }
-
-  prove if found is none {
-    any group: Group { group.ids.has(id) and has_no_way_in(graph, group) }
-  }
-
-  proof what_has_no_way_in_is_unreachable(graph, id)
+  prove every try_start(member, _) returned is_screen { is_screen == graph.screens.has(member) }
+  proof chains_start_inside(graph, id)
   found
 }
 
-// The group has all that leads to its members, and no screen.
-spec fn has_no_way_in(graph: PlainGraph, group: Group) -> Bool {
-  is_closed(graph.links, group) and every id in group.ids { not graph.links.has((root, id)) }
+spec fn ends_at(graph: PlainGraph, chain: Group, id: Id) -> Bool {
+  chain.ids.size > 0 and chain.ids[chain.ids.size - 1] == id and is_chain(graph.links, chain.ids)
 }
 
-proof fn what_has_no_way_in_is_unreachable(graph: PlainGraph, id: Id) {
-  require id != root
+// A search that fails has tried a closed group, so it has tried the start of every chain.
+proof fn chains_start_inside(graph: PlainGraph, id: Id) {
   claim every group: Group {
-    if group.ids.has(id) and has_no_way_in(graph, group) { not is_reachable(graph, id) }
+    every chain: Group {
+      if group.ids.has(id) and is_closed(graph.links, group) and ends_at(graph, chain, id) {
+        group.ids.has(chain.ids[0])
+      }
+    }
   } by {
-    objects = Group { ids: group.ids.filter(member => member != root) }
-    no_screen_reaches(graph, objects)
+    a_chain_starts_inside(graph, group, chain, id)
+  }
+}
+
+proof fn a_chain_starts_inside(graph: PlainGraph, group: Group, chain: Group, id: Id) {
+  claim if group.ids.has(id) and is_closed(graph.links, group) and ends_at(graph, chain, id) {
+    group.ids.has(chain.ids[0])
+  }
+
+  decreases chain.ids.size
+
+  last = chain.ids.size - 1
+  if last > 0 {
+    a_chain_starts_inside(graph, group, Group { ids: chain.ids[..last] }, chain.ids[last - 1])
   }
 }

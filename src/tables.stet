@@ -110,8 +110,10 @@ pub fn Tables.upgrade(edit self) {
 
 fn name_hash(name: Str) -> Size { crc.crc32c(0, name) }
 
+fn parse_kind(bytes: [u8]) -> Kind? { Kind.all.get(try bytes.first()) }
+
 fn parse_object(bytes: [u8]) -> Object? {
-  Object { kind: try Kind.all.get(try bytes.first()), name: try bytes[1..].utf8() }
+  Object { kind: try parse_kind(bytes), name: try bytes[1..].utf8() }
 }
 
 pub fn Tables.object(edit self, id: Id) -> Object {
@@ -172,6 +174,11 @@ pub Tables is Graph {
     if @first_in_row(:objects, id, 0) is none { return }
     @remove_key(:names, (name_hash(@object(id).name), id))
     @clear_row(:objects, id)
+  }
+
+  fn is_screen(edit self, id: Id) -> Bool {
+    tree.get(edit @pager, Table.objects.root, (id, 0)) is some(piece)
+      and parse_kind(piece) == :screen
   }
 
   fn remove_piece(edit self, id: Id) -> Bool {
@@ -255,8 +262,10 @@ pub fn Tables.plain_graph(edit self) -> PlainGraph {
     work[id] = next_target
   }
 
+  ids = @ids()
   PlainGraph {
-    objects: Set.of(@ids()),
+    objects: Set.of(ids),
+    screens: Set.of(ids.filter(id => @object(id).kind is :screen)),
     pieces,
     links: Set.of(@keys(:links)),
     marks: @marks(),

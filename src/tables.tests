@@ -9,12 +9,12 @@ fn new_tables() -> Tables {
 }
 
 // These ids are on both sides of the edges of a byte and of an entry of marks.
-table Pick | id: Id {
-  a        | 0
-  b        | 7
-  c        | 8
-  d        | 511
-  e        | 512
+table Pick | id: Id | kind: Kind {
+  a        | 0      | :style
+  b        | 7      | :screen
+  c        | 8      | :component
+  d        | 511    | :style
+  e        | 512    | :screen
 }
 
 type Change =
@@ -32,7 +32,7 @@ type Change =
 fn answers_after(change: Change) -> Text {
   var answers = ""
   match change {
-    :add_object(pick) => Graph.add_object(pick.id, Object { kind: :style, name: pick.name })
+    :add_object(pick) => Graph.add_object(pick.id, Object { kind: pick.kind, name: pick.name })
     :remove_object(pick) => Graph.remove_object(pick.id)
     :remove_piece(pick) => answers.add("{Graph.remove_piece(pick.id)}")
     :add_link(from, to) => Graph.add_link(from.id, to.id)
@@ -45,7 +45,7 @@ fn answers_after(change: Change) -> Text {
 
   answers.add("{[Graph.first_work()]}")
   for a in Pick.all {
-    answers.add("{(Graph.first_object(a.id), Graph.is_marked(a.id))}")
+    answers.add("{(Graph.first_object(a.id), Graph.is_marked(a.id), Graph.is_screen(a.id))}")
     for b in Pick.all {
       answers.add("{(Graph.first_target(a.id, b.id), Graph.first_source(a.id, b.id))}")
       answers.add("{Graph.has_link(a.id, b.id)}")
