@@ -1,9 +1,9 @@
 // Mark and sweep, one unit of work at a time, with edits in between.
 //
-// A collection frees exactly the objects that no screen reached when it started. Newer objects
-// count as marked. An edit first marks both ends of its link, so it can neither hide an object
-// behind one that's been scanned nor cut the path that marking would have taken. An edit that names
-// garbage is refused, since a link to it couldn't be honored.
+// A collection frees exactly the objects that the root didn't reach when it started. Newer
+// objects count as marked. An edit first marks both ends of its link, so it can neither hide an
+// object behind one that's been scanned nor cut the path that marking would have taken. An edit
+// that names garbage is refused, since a link to it couldn't be honored.
 import bytes { Bytes }
 import ./graph { Graph, Id, Object, Work, root }
 import ./routes

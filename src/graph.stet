@@ -6,8 +6,9 @@ import ./page { Damaged }
 // Objects are numbered from 1 in the order that they're added. An id is never used again.
 pub type Id = Size
 
-// The design file itself, which isn't an object. It has a link to each screen, so screens are
-// marked, added and retired by the same code as any other link's target.
+// The design file itself, which isn't an object. It has a link to each screen, and to each object
+// that a version holds. So what it reaches is what's in use, and those objects are marked, added
+// and let go by the same code as any other link's target.
 pub const root: Id = 0
 
 pub type Kind = screen | component | style

@@ -13,7 +13,7 @@ import ./tables
 // Only `init` and a commit write to a store.
 claim never uses files except [files.read, pager.create, pager.open, pager.Pager.commit]
 
-// Keeps a design's screens, components and styles, and frees those that no screen can reach.
+// Keeps a design's screens, components and styles, and frees those that are no longer in use.
 data Options { store: cli.File, command: Command }
 
 type Command =
@@ -33,6 +33,8 @@ type Command =
   | why(name: Text)  // explain why an object was kept
   | list  // print every stored object
   | show(name: Text)  // print an object's links
+  | save(version: Text)  // record all that the screens reach, under a name
+  | versions  // print the versions, oldest first
   | check  // read the whole store, and report any damage
 
 type Units = Int where it >= 1
@@ -57,7 +59,7 @@ fn print(output: [u8]) { io.with_stdout(add => add(output)) }
 fn run(folder: Path, command: Command) {
   // Only `init` makes a store, and neither a question nor a refused command changes one.
   claim if command is not :init { pager.create never called }
-  claim if command is :get(_) | :status | :why(_) | :list | :show(_) | :check {
+  claim if command is :get(_) | :status | :why(_) | :list | :show(_) | :versions | :check {
     pager.Pager.commit never called
   }
 
@@ -95,6 +97,8 @@ fn run(folder: Path, command: Command) {
     :why(name) => print(report.why(name, store.read(folder, (edit design) => design.why(name))))
     :list => print(store.read(folder, (edit design) => report.objects(design.objects())))
     :show(name) => print(store.read(folder, (edit design) => report.details(design.details(name))))
+    :save(version) => store.change(folder, (edit design) => design.save(version))
+    :versions => print(store.read(folder, (edit design) => report.versions(design.versions())))
     :check => {
       store.read(folder, (edit design) => design.check())
       print("ok\n")

@@ -187,7 +187,7 @@ test "why explains an object that no screen reaches" with scenarios {
       == "old-menu is being freed: no screen reached it when collection 1 started\n"
 
     if each(true, false) { _ = ok("collect") }
-    expect ok("why blue") == "blue {for_now} one did when collection 1 started\n"
+    expect ok("why blue") == "blue {for_now} it was in use when collection 1 started\n"
     expect ok("why green") == "green {for_now} it was added after collection 1 started\n"
   })
 }
@@ -654,5 +654,85 @@ test "collectors that run at once count each object once" with scenarios {
       outputs.map(output => output.trim_prefix("freed ").cut(';').0.to_int() else panic("{output}"))
     expect counts.sum() == 2
     expect ok("list") == live_objects
+  })
+}
+
+test "a version keeps what it holds in use, and all that those objects link to today"
+    with scenarios {
+  with_sample(() => {
+    expect ok("versions") == "" and ok("save v1") == ""
+    _ = ok("apply", "retire settings\nunlink button blue\nadd style red button")
+    expect ok("collect --work {each(1, 1000)}") == "freed 2; collection 1 is finished\n"
+    expect ok("list")
+      == live_objects.replace("screen settings", "component settings") + "style red\n"
+    expect ok("show blue") == "style blue\n"
+    expect_refusal("add style blue", "there's already an object named blue")
+    _ = ok("link home blue")
+    _ = ok("save 'second try'")
+    expect ok("versions") == "v1: screens 2, objects 5\n'second try': screens 1, objects 2\n"
+  })
+}
+
+test "a version's name has to be good and free, but may be an object's" with scenarios {
+  with_sample(() => {
+    _ = ok("save home")
+    expect_refusal("save home", "there's already a version named home")
+    expect_refusal("save ' '", "a name can't be blank, or have control characters")
+    expect_refusal("save 'a\nb'", "a name can't be blank, or have control characters")
+    expect_refusal(
+      "apply",
+      "line 1: it isn't an edit",
+      each("save v1", "restore home", "drop home"),
+    )
+    expect ok("versions") == "home: screens 2, objects 5\n"
+  })
+}
+
+test "why prefers a screen, and then the nearest held object and its oldest version"
+    with scenarios {
+  with_sample(() => {
+    _ = ok("save v1")
+    _ = ok("add style gold button")
+    _ = ok("save 'v 2'")
+    _ = ok("save v3")
+    _ = ok("add style red gold")
+    expect ok("why red") == "red is kept: screen settings -> card -> button -> gold -> red\n"
+    _ = ok("retire settings")
+    expect ok("why settings") == "settings is kept: version v1 holds settings\n"
+    expect ok("why red") == "red is kept: version 'v 2' holds gold -> red\n"
+  })
+}
+
+// The sample, four units into its first collection, as the last build without versions left it.
+const unversioned_store: [u8] = embed "golden/before-versions.pages"
+
+// That build skips its own name for the format, and then decodes the collector's state.
+fn would_unversioned_build_open() -> Bool {
+  :node(node) = stored_page(7) else panic("a table's root is a node")
+  state = node.value(0).strip_prefix("designgc 2") else node.value(0)
+  state.is_empty() or bytes.try_decode<Collector>(state) is not none
+}
+
+test "an earlier build's store has no versions, and earlier builds refuse it once it has one"
+    with scenarios {
+  with_store(() => {
+    write_file(
+      "db/pages",
+      [copy unversioned_store, copy old_store, copy first_ledger_store][each(0..3)],
+    )
+    expect ok("versions") == "" and ok("check") == "ok\n" and would_unversioned_build_open()
+    _ = ok("save v1")
+    expect not would_unversioned_build_open() and not would_earlier_builds_open()
+    expect ok("collect") == "freed 2; collection 1 is finished\n"
+    expect not would_unversioned_build_open() and not would_earlier_builds_open()
+    expect ok("versions") == "v1: screens 2, objects 5\n"
+  })
+}
+
+test "earlier builds refuse even a version of nothing" with scenarios {
+  with_store(() => {
+    _ = ok("save empty")
+    expect ok("versions") == "empty: screens 0, objects 0\n"
+    expect not would_unversioned_build_open()
   })
 }

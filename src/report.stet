@@ -3,6 +3,7 @@ import shlex
 import ./collector { Collector, Phase }
 import ./graph { Object }
 import ./store { Details, Reason }
+import ./tables { Version }
 
 fn object_line(object: Object) -> Text { "{object.kind.name} {shlex.quote(object.name)}\n" }
 
@@ -13,6 +14,14 @@ pub fn details(shown: Details) -> Text {
   for name in shown.targets { text.add("  -> {shlex.quote(name)}\n") }
   for name in shown.sources { text.add("  <- {shlex.quote(name)}\n") }
   text
+}
+
+pub fn versions(all: [Version]) -> Text {
+  all
+    .map(
+      version => "{shlex.quote(version.name)}: screens {version.screens}, objects {version.objects}\n"
+    )
+    .join("")
 }
 
 fn progress(number: Size, phase: Phase) -> Text {
@@ -38,16 +47,19 @@ pub fn status(state: Collector) -> Text {
   text
 }
 
+fn chain(route: [Text]) -> Text { route.map(hop => shlex.quote(hop)).join(" -> ") }
+
 pub fn why(name: Str, reason: Reason) -> Text {
   quoted = shlex.quote(name)
   for_now = "{quoted} is kept until the next collection: no screen reaches it, but"
   match reason {
     :reached([_]) => "{quoted} is kept: it's a screen\n"
-    :reached(route) =>
-      "{quoted} is kept: screen {route.map(hop => shlex.quote(hop)).join(" -> ")}\n"
+    :reached(route) => "{quoted} is kept: screen {chain(route)}\n"
+    :held(version, route) =>
+      "{quoted} is kept: version {shlex.quote(version)} holds {chain(route)}\n"
     :never_collected => "{for_now} no collection has started\n"
     :added_since(number) => "{for_now} it was added after collection {number} started\n"
-    :reached_at_start(number) => "{for_now} one did when collection {number} started\n"
+    :in_use_at_start(number) => "{for_now} it was in use when collection {number} started\n"
     :not_swept_yet(number) =>
       "{quoted} is being freed: no screen reached it when collection {number} started\n"
   }

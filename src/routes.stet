@@ -1,5 +1,5 @@
 // Searches backward along links, for the objects that lead to one.
-import ./graph { Graph, Id }
+import ./graph { Graph, Id, root }
 
 pub spec data Group { ids: List<Id> }
 
@@ -96,6 +96,11 @@ pub fn shortest<E>(id: Id, is_start: fn(Id) -> Bool fails E) -> List<Id>? {
 
 // Returns a shortest chain of links from a screen to the object.
 pub fn from_screen(id: Id) -> List<Id>? { shortest(id, other => Graph.is_screen(other)) }
+
+// The same, from a screen or an object that a version holds.
+pub fn from_screen_or_held(id: Id) -> List<Id>? {
+  shortest(id, other => Graph.has_link(root, other))
+}
 
 fn trace_route(next_hops: Map<Id, Id>, start: Id, end: Id) -> List<Id> {
   claim result.size > 0 and result[0] == start and result[result.size - 1] == end

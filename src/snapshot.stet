@@ -1,10 +1,13 @@
 // Objects with their kinds and links, as they were at one time.
+import bytes { Bytes }
 import ./graph { Id, Kind }
 
 pub data Record { kind: Kind, targets: List<Id> = [] }
 
 // The records are in the order that their objects were added.
 pub data Snapshot { records: Map<Id, Record> = Map() }
+
+pub Snapshot is Bytes { is_saved = true }
 
 pub fn Snapshot.screens(self) -> List<Id> {
   @records.keys().filter(id => @records[id].kind is :screen)

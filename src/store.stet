@@ -1,4 +1,6 @@
 // A design file, in its user's terms: objects have names, and edits can be refused.
+part versions
+
 import bytes
 import shlex
 import ./audit
@@ -7,7 +9,7 @@ import ./graph { Graph, Id, Kind, Object, root }
 import ./page { Damaged }
 import ./pager { Pager }
 import ./routes
-import ./tables { Tables }
+import ./tables { Tables, Version }
 
 pub type Store { tables: Tables, pub readonly collector: Collector }
 
@@ -26,6 +28,7 @@ pub type Refusal =
   | not_a_screen(Text)
   | doomed(Text)
   | already_collecting
+  | version_taken(Text)
 
 pub fn Refusal.message(self) -> Text {
   match self {
@@ -37,6 +40,7 @@ pub fn Refusal.message(self) -> Text {
     :doomed(name) =>
       "{shlex.quote(name)} is being freed: no screen reached it when the collection started"
     :already_collecting => "a collection is running already"
+    :version_taken(name) => "there's already a version named {shlex.quote(name)}"
   }
 }
 
@@ -98,10 +102,19 @@ pub fn Store.apply(edit self, change: Edit) {
     :retire(name) => {
       id = @id(name)
       if @tables.object(id).kind is not :screen { fail Refusal.not_a_screen(name) }
-      @set_link(root, id, false)
-      @tables.set_kind(id, :component)
+      @set_kind(id, :component)
     }
   }
+}
+
+fn Store.set_kind(edit self, id: Id, kind: Kind) {
+  @tables.set_kind(id, kind)
+  @update_root_link(id)
+}
+
+// The root links to the screens and the held objects, and to no others.
+fn Store.update_root_link(edit self, id: Id) {
+  @set_link(root, id, @tables.object(id).kind is :screen or @tables.is_held(id))
 }
 
 // Like `apply`, but it then does a unit of marking for each link that the edit had to search. Edits
@@ -121,9 +134,13 @@ pub fn Store.apply_in_batch(edit self, change: Edit) {
   }
 }
 
+fn check_name(name: Str) {
+  if name.is_blank() or name.chars.any(c => c.is_unsafe_to_print()) { fail Refusal.bad_name }
+}
+
 fn Store.add(edit self, object: Object) -> Id {
   name = object.name
-  if name.is_blank() or name.chars.any(c => c.is_unsafe_to_print()) { fail Refusal.bad_name }
+  check_name(name)
   if @tables.find(name) is not none { fail Refusal.name_taken(name) }
   id = with Graph = edit @tables { @collector.add_object(object) }
   if object.kind is :screen { @set_link(root, id, true) }
@@ -219,9 +236,10 @@ pub fn Store.details(edit self, name: Str) -> Details {
 // Why an object is still stored. A number is that of the latest collection.
 pub type Reason =
   | reached(route: List<Text>)  // a shortest chain of links, from a screen to the object
+  | held(version: Text, route: List<Text>)  // the same, from an object that the version holds
   | never_collected
   | added_since(Size)
-  | reached_at_start(Size)
+  | in_use_at_start(Size)
   | not_swept_yet(Size)
 
 pub fn Store.why(edit self, name: Str) -> Reason {
@@ -229,10 +247,15 @@ pub fn Store.why(edit self, name: Str) -> Reason {
   route = with Graph = edit @tables { routes.from_screen(id) }
   if route is some(ids) { return :reached(ids.map(hop => @name(hop))) }
 
+  held_route = with Graph = edit @tables { routes.from_screen_or_held(id) }
+  if held_route is some(ids) {
+    return :held(@oldest_holder(ids[0]).name, ids.map(hop => @name(hop)))
+  }
+
   latest = @collector.collections
   if latest == 0 { return :never_collected }
   if id >= @collector.first_new { return :added_since(latest) }
-  if @is_doomed(id) { :not_swept_yet(latest) } else { :reached_at_start(latest) }
+  if @is_doomed(id) { :not_swept_yet(latest) } else { :in_use_at_start(latest) }
 }
 
 fn Store.is_doomed(edit self, id: Id) -> Bool {

@@ -1,20 +1,30 @@
 // The store's tables. Each is a B+ tree whose keys are pairs of numbers.
+part version_tables
+
+import bytes { Bytes }
 import crc
+import io
+import leb128
 import ./graph { Graph, Id, Kind, Object, Work, root }
 import ./page { Damaged, Key, Node, Number, max_value_size }
 import ./pager { Pager }
 import ./plain_graph { PlainGraph }
+import ./snapshot { Record, Snapshot }
 import ./tree
 
-table Table | root: Number {
-  objects   | 1  // (id, piece) has a piece of the object's kind and name
-  names     | 2  // (the name's hash, id)
-  links     | 3  // (from, to)
-  backlinks | 4  // (to, from)
-  marks     | 5  // (id / marks_per_entry, 0) has a bit for each of those ids
-  work      | 6  // (id, next target)
-  state     | 7  // (0, piece) has a piece of the format's name and the collector's state
-  contents  | 8  // (id, piece) has a piece of the object's contents
+// A table with no fixed root is made when it's first written to. The state's table then has the key
+// (the table's position here, its root), so these rows have to keep their order.
+table Table | fixed_root: Number? {
+  objects   | 1     // (id, piece) has a piece of the object's kind and name
+  names     | 2     // (the name's hash, id)
+  links     | 3     // (from, to)
+  backlinks | 4     // (to, from)
+  marks     | 5     // (id / marks_per_entry, 0) has a bit for each of those ids
+  work      | 6     // (id, next target)
+  state     | 7     // (0, piece) has a piece of the format's name and the collector's state
+  contents  | 8     // (id, piece) has a piece of the object's contents
+  versions  | none  // (0, piece) has a piece of the catalog, and (number, piece) of a snapshot
+  holds     | none  // (id, 0) has the number of versions that hold the object
 }
 
 const marks_per_entry = 512
@@ -22,6 +32,10 @@ const marks_per_entry = 512
 // Every build decodes the state before it does anything else. An earlier one can't with this in
 // front, so it refuses the store, which it would otherwise damage.
 const format = "designgc 2"
+
+// A store gets this instead with its first version. The builds that know only the name above would
+// free what a version holds.
+const format_with_versions = "designgc 3"
 
 pub type Tables {
   pager: Pager,
@@ -35,20 +49,47 @@ fn Table.new_root(self) -> Node {
 }
 
 pub fn create(folder: Path) {
-  pager.create(folder, Table.all.map(table => table.new_root()))
+  pager.create(
+    folder,
+    Table.all.filter(table => table.fixed_root is not none).map(table => table.new_root()),
+  )
 }
 
 pub fn open(folder: Path) -> Tables { Tables { pager: pager.open(folder) } }
 pub fn Tables.commit(take self) { (take @pager).commit() }
 
-fn Tables.add_key(edit self, table: Table, key: Key) { tree.put(edit @pager, table.root, key, []) }
+// Returns none if the table hasn't been made, and then it reads as empty.
+fn Tables.root_of(edit self, table: Table) -> Number? fails Damaged | io.Error {
+  table.fixed_root else @first_in_row(:state, Int(table), 0)
+}
+
+fn Tables.make_root(edit self, table: Table) -> Number fails Damaged | io.Error {
+  state = @state()
+  number = @pager.allocate(table.new_root())
+  @add_key(:state, (Int(table), number))
+  @set_state(state)  // The format may have changed.
+  number
+}
+
+fn Tables.get(edit self, table: Table, key: Key) -> List<u8>? {
+  top = try @root_of(table)
+  tree.get(edit @pager, top, key)
+}
+
+fn Tables.put(edit self, table: Table, key: Key, value: [u8]) {
+  top = @root_of(table) else @make_root(table)
+  tree.put(edit @pager, top, key, value)
+}
+
+fn Tables.add_key(edit self, table: Table, key: Key) { @put(table, key, []) }
 
 fn Tables.remove_key(edit self, table: Table, key: Key) {
-  tree.remove(edit @pager, table.root, key)
+  if @root_of(table) is some(top) { tree.remove(edit @pager, top, key) }
 }
 
 fn Tables.first_key(edit self, table: Table, least: Key) -> Key? {
-  tree.first_key(edit @pager, table.root, least)
+  top = try @root_of(table)
+  tree.first_key(edit @pager, top, least)
 }
 
 // A row is the keys that have the same first number. Returns the least second number in one.
@@ -74,14 +115,12 @@ fn Tables.clear_row(edit self, table: Table, row: Size) {
 // Bytes of any length are kept as a row of numbered pieces.
 fn Tables.write_pieces(edit self, table: Table, row: Size, bytes: [u8]) {
   @clear_row(table, row)
-  for number, piece in bytes.chunks(max_value_size).list() {
-    tree.put(edit @pager, table.root, (row, number), piece)
-  }
+  for number, piece in bytes.chunks(max_value_size).list() { @put(table, (row, number), piece) }
 }
 
 fn Tables.read_pieces(edit self, table: Table, row: Size) -> List<u8> {
   var bytes = List<u8>(), number: Size = 0
-  while tree.get(edit @pager, table.root, (row, number)) is some(piece) {
+  while @get(table, (row, number)) is some(piece) {
     bytes.extend(piece)
     number += 1
   }
@@ -89,18 +128,22 @@ fn Tables.read_pieces(edit self, table: Table, row: Size) -> List<u8> {
   bytes
 }
 
+fn Tables.format(edit self) -> Text {
+  if @root_of(:versions) is none { format } else { format_with_versions }
+}
+
 // The bytes are empty in a new store.
 pub fn Tables.state(edit self) -> List<u8> {
   stored = @read_pieces(:state, 0)
-  copy (stored.strip_prefix(format) else stored)
+  copy (stored.strip_prefix(@format()) else stored)
 }
 
 pub fn Tables.set_state(edit self, bytes: [u8]) {
-  @write_pieces(:state, 0, concat([format, bytes]))
+  @write_pieces(:state, 0, concat([@format(), bytes]))
 }
 
 pub fn Tables.is_from_earlier_build(edit self) -> Bool {
-  not @read_pieces(:state, 0).starts_with(format)
+  not @read_pieces(:state, 0).starts_with(@format())
 }
 
 pub fn Tables.upgrade(edit self) {
@@ -139,7 +182,10 @@ pub fn Tables.find(edit self, name: Str) -> Id? {
   none
 }
 
-fn Tables.keys(edit self, table: Table) -> List<Key> { tree.keys(edit @pager, table.root) }
+fn Tables.keys(edit self, table: Table) -> List<Key> {
+  top = @root_of(table) else return []
+  tree.keys(edit @pager, top)
+}
 
 pub fn Tables.ids(edit self) -> List<Id> {
   @keys(:objects).filter(key => key.1 == 0).map(key => key.0)
@@ -152,8 +198,7 @@ fn mark_key(id: Id) -> Key { (id / marks_per_entry, 0) }
 
 // An entry with no marks is left out of the table.
 fn Tables.mark_bits(edit self, id: Id) -> List<u8> {
-  bits = tree.get(edit @pager, Table.marks.root, mark_key(id))
-    else return List.filled(marks_per_entry / 8, u8(0))
+  bits = @get(:marks, mark_key(id)) else return List.filled(marks_per_entry / 8, u8(0))
   if bits.size != marks_per_entry / 8 { fail Damaged { what: "object {id}'s mark can't be read" } }
   bits
 }
@@ -177,8 +222,7 @@ pub Tables is Graph {
   }
 
   fn is_screen(edit self, id: Id) -> Bool {
-    tree.get(edit @pager, Table.objects.root, (id, 0)) is some(piece)
-      and parse_kind(piece) == :screen
+    @get(:objects, (id, 0)) is some(piece) and parse_kind(piece) == :screen
   }
 
   fn remove_piece(edit self, id: Id) -> Bool {
@@ -211,7 +255,7 @@ pub Tables is Graph {
   fn mark(edit self, id: Id) {
     var bits = @mark_bits(id)
     bits[mark_byte(id)] |= mark_mask(id)
-    tree.put(edit @pager, Table.marks.root, mark_key(id), bits)
+    @put(:marks, mark_key(id), bits)
   }
 
   fn unmark(edit self, id: Id) {
@@ -220,7 +264,7 @@ pub Tables is Graph {
     if bits.all(byte => byte == 0) {
       @remove_key(:marks, mark_key(id))
     } else {
-      tree.put(edit @pager, Table.marks.root, mark_key(id), bits)
+      @put(:marks, mark_key(id), bits)
     }
   }
 
@@ -276,19 +320,22 @@ pub fn Tables.plain_graph(edit self) -> PlainGraph {
 // Reads every page, and checks that the tables agree with each other.
 pub fn Tables.check(edit self) {
   var used = List<Number>()
-  for table in Table.all { used.append(tree.check(edit @pager, table.root)) }
+  for table in Table.all {
+    if @root_of(table) is some(top) { used.append(tree.check(edit @pager, top)) }
+  }
+
   @pager.check(used)
 
   ids = @ids()
-  var names = List<Key>(), screens = List<Id>()
+  var names = List<Key>(), starts = List<Id>()
   for id in ids {
     object = @object(id)
     names.push((name_hash(object.name), id))
-    if object.kind is :screen { screens.push(id) }
+    if object.kind is :screen or @is_held(id) { starts.push(id) }
   }
 
   if names.sorted() != @keys(:names) { fail Damaged { what: "the index of names is wrong" } }
-  if screens != @targets(root) { fail Damaged { what: "the list of screens is wrong" } }
+  if starts != @targets(root) { fail Damaged { what: "the list of screens is wrong" } }
 
   links = @keys(:links)
   if links.map(((from, to)) => (to, from)).sorted() != @keys(:backlinks) {
@@ -303,4 +350,6 @@ pub fn Tables.check(edit self) {
   if not @keys(:contents).all(((id, _)) => stored.has(id)) {
     fail Damaged { what: "some contents belong to no object" }
   }
+
+  @check_versions(stored)
 }

@@ -97,7 +97,8 @@ fn answers_after_draw(kind: Int, is_adding: Bool, a: Id, b: Id) -> Text {
 }
 
 fn Tables.page_counts(edit self) -> List<Int> {
-  Table.all.filter(table => table != :state).map(table => tree.check(edit @pager, table.root).size)
+  roots = Table.all.filter(table => table != :state).filter_map(table => table.fixed_root)
+  roots.map(top => tree.check(edit @pager, top).size)
 }
 
 test "the paged tables answer as the plain graph does, through commits, splits and merges" (

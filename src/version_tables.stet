@@ -1,0 +1,93 @@
+// The versions' tables. A version is a snapshot that's written once and never changed. It has no
+// names, since an object keeps its name until it's freed, and a held one isn't.
+part of tables
+
+// `number` is the row of its snapshot.
+pub data Version { number: Size, name: Text, screens: Size, objects: Size }
+
+data Catalog { versions: List<Version> }
+
+Catalog is Bytes { is_saved = true }
+
+const catalog_row = 0
+
+// The oldest comes first.
+pub fn Tables.versions(edit self) -> List<Version> {
+  if @root_of(:versions) is none { return [] }
+  catalog = bytes.try_decode<Catalog>(@read_pieces(:versions, catalog_row))
+    else fail Damaged { what: "the list of versions can't be read" }
+  catalog.versions
+}
+
+fn Tables.set_versions(edit self, take versions: List<Version>) {
+  @write_pieces(:versions, catalog_row, bytes.encode(Catalog { versions }))
+}
+
+pub fn Tables.recorded(edit self, version: Version) -> Snapshot {
+  bytes.try_decode<Snapshot>(@read_pieces(:versions, version.number))
+    else fail Damaged { what: "a version can't be read" }
+}
+
+// Returns every stored object as it is now.
+pub fn Tables.today(edit self) -> Snapshot {
+  var today = Snapshot {}
+  for id in @ids() {
+    today.records[id] = Record { kind: @object(id).kind, targets: @targets(id) }
+  }
+
+  today
+}
+
+pub fn Tables.add_version(edit self, name: Str, saved: Snapshot) {
+  earlier = @versions()
+  number = (earlier.last()?.number else catalog_row) + 1
+  version = Version { number, name, screens: saved.screens().size, objects: saved.records.size }
+  @set_versions(earlier + [version])
+  @write_pieces(:versions, number, bytes.encode(saved))
+  for id, _ in saved.records { @set_holds(id, @holds(id) + 1) }
+}
+
+pub fn Tables.is_held(edit self, id: Id) -> Bool { @first_in_row(:holds, id, 0) is not none }
+
+fn Tables.holds(edit self, id: Id) -> Size {
+  value = @get(:holds, (id, 0)) else return 0
+  var at = 0
+  leb128.read(value, edit at).map(count => Size(count))
+    else fail Damaged { what: "object {id}'s count of versions can't be read" }
+}
+
+fn Tables.set_holds(edit self, id: Id, count: Size) {
+  var value = List<u8>()
+  leb128.put(edit value, u64(count))
+  @put(:holds, (id, 0), value)
+}
+
+fn Tables.check_versions(edit self, stored: Set<Id>) {
+  versions = @versions()
+  rows = Set.of(@keys(:versions).map(key => key.0)).keys().filter(row => row != catalog_row)
+  names = Set.of(versions.map(version => version.name))
+  if rows != versions.map(version => version.number) or names.size != versions.size {
+    fail Damaged { what: "the list of versions is wrong" }
+  }
+
+  var counts = Map<Key, Int>()
+  for version in versions {
+    saved = @recorded(version)
+    if not is_whole(version, saved, stored) {
+      fail Damaged { what: "a version has lost an object" }
+    }
+
+    for id, _ in saved.records { counts.increment((id, 0)) }
+  }
+
+  if Map.of(@keys(:holds), key => (key, Int(@holds(key.0)))) != counts {
+    fail Damaged { what: "the counts of what versions hold are wrong" }
+  }
+}
+
+fn is_whole(version: Version, saved: Snapshot, stored: Set<Id>) -> Bool {
+  (version.screens, version.objects) == (saved.screens().size, saved.records.size)
+    and saved.records.all(
+      (id, record) => stored.has(id) and record.targets.all(target => saved.records.has(target))
+    )
+}
