@@ -25,14 +25,14 @@ type Command =
   | retire(screen: Text)  // turn a screen into an ordinary component
   | apply  // make the edits on standard input, one on each line, or none of them
   | put(name: Text)  // replace an object's contents with standard input
-  | get(name: Text)  // print an object's contents
+  | get(name: Text, View)  // print an object's contents
   | start  // start a collection
   | step(Pace)  // do one step of the running collection
   | collect(Pace)  // finish the running collection or a new one, a step at a time
   | status  // print the collector's progress and counts
   | why(name: Text)  // explain why an object was kept
-  | list  // print every stored object
-  | show(name: Text)  // print an object's links
+  | list(View)  // print every stored object
+  | show(name: Text, View)  // print an object's links
   | save(version: Text)  // record all that the screens reach, under a name
   | versions  // print the versions, oldest first
   | check  // read the whole store, and report any damage
@@ -43,7 +43,12 @@ data Pace {
   work: Units = 1000,  // the most links, objects and kilobytes of contents that a step deals with
 }
 
+data View {
+  version: Text?,  // answer from what this version recorded
+}
+
 Pace is cli.Cli { work as "--work N" }
+View is cli.Cli { version as "--in VERSION" }
 Options is cli.Cli { store as "STORE", command as "COMMAND" }
 
 table Exit | code: u8 {
@@ -59,7 +64,7 @@ fn print(output: [u8]) { io.with_stdout(add => add(output)) }
 fn run(folder: Path, command: Command) {
   // Only `init` makes a store, and neither a question nor a refused command changes one.
   claim if command is not :init { pager.create never called }
-  claim if command is :get(_) | :status | :why(_) | :list | :show(_) | :versions | :check {
+  claim if command is :get(_, _) | :status | :why(_) | :list(_) | :show(_, _) | :versions | :check {
     pager.Pager.commit never called
   }
 
@@ -80,7 +85,8 @@ fn run(folder: Path, command: Command) {
       input = io.read_stdin()
       store.change(folder, (edit design) => design.set_contents(name, input))
     }
-    :get(name) => print(store.read(folder, (edit design) => design.contents(name)))
+    :get(name, view) =>
+      print(store.read(folder, (edit design) => design.contents(name, view.version)))
     :start => print(store.change(folder, (edit design) => {
       design.start()
       report.started(design.collector)
@@ -95,8 +101,10 @@ fn run(folder: Path, command: Command) {
     }
     :status => print(store.read(folder, (edit design) => report.status(design.collector)))
     :why(name) => print(report.why(name, store.read(folder, (edit design) => design.why(name))))
-    :list => print(store.read(folder, (edit design) => report.objects(design.objects())))
-    :show(name) => print(store.read(folder, (edit design) => report.details(design.details(name))))
+    :list(view) =>
+      print(store.read(folder, (edit design) => report.objects(design.objects(view.version))))
+    :show(name, view) =>
+      print(store.read(folder, (edit design) => report.details(design.details(name, view.version))))
     :save(version) => store.change(folder, (edit design) => design.save(version))
     :versions => print(store.read(folder, (edit design) => report.versions(design.versions())))
     :check => {

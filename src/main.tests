@@ -736,3 +736,58 @@ test "earlier builds refuse even a version of nothing" with scenarios {
     expect not would_unversioned_build_open()
   })
 }
+
+test "list, show and get answer from a version as if the store had nothing else" with scenarios {
+  with_sample(() => {
+    _ = ok("put card", "rounded")
+    _ = ok("save v1")
+    _ = ok("apply", "retire settings\nmove blue button home\nadd style red button")
+    _ = ok("put card", "square")
+    _ = ok("put blue", "#00f")
+    if each(true, false) { _ = ok("collect") }
+
+    expect ok("list --in v1") == live_objects
+    expect ok("show blue --in v1") == "style blue\n  <- button\n"
+    expect ok("show --in v1 settings") == "screen settings\n  -> card\n"
+    expect ok("get card --in v1") == "rounded" and ok("get card") == "square"
+    expect ok("get blue --in v1") == "" and ok("get blue") == "#00f"
+
+    (command, name) = (each("show", "get"), each("red", "old-menu", "nothing"))
+    expect_refusal("{command} {name} --in v1", "version v1 has no object named {name}")
+    expect_refusal("{command} card --in v2", "there's no version named v2")
+    expect_refusal("list --in v2", "there's no version named v2")
+  })
+}
+
+test "a put that's much like a version's contents is told from them" with scenarios {
+  with_sample(() => {
+    choices: List<Text> = [
+      "",
+      "x".repeat(1000),
+      "x".repeat(1001),
+      "x".repeat(2000),
+      "x".repeat(1999) + "y",
+    ]
+    (saved, later) = (choices[each(0..5)], choices[each(0..5)])
+    _ = ok("put card", saved)
+    _ = ok("save v1")
+    _ = ok("put card", later)
+    expect ok("get card --in v1") == saved and ok("get card") == later
+  })
+}
+
+const photo_size = 100_000
+
+test "contents that haven't changed are stored once, even if they're put again" with scenarios {
+  with_sample(() => {
+    _ = ok("put card", "x".repeat(photo_size))
+    size = pages_file().size
+    for number in 1..=5 {
+      _ = ok("save v{number}")
+      _ = ok("put card", "draft {number}")
+      _ = ok("put card", "x".repeat(photo_size))
+    }
+
+    expect pages_file().size < size + photo_size / 4
+  })
+}

@@ -1,8 +1,11 @@
-// Objects with their kinds and links, as they were at one time.
+// Objects with their kinds, contents and links, as they were at one time.
 import bytes { Bytes }
 import ./graph { Id, Kind }
 
-pub data Record { kind: Kind, targets: List<Id> = [] }
+// An object may have several editions of its contents: today's, and those that versions hold.
+pub type Edition = Size
+
+pub data Record { kind: Kind, edition: Edition = 0, targets: List<Id> = [] }
 
 // The records are in the order that their objects were added.
 pub data Snapshot { records: Map<Id, Record> = Map() }
@@ -11,6 +14,10 @@ pub Snapshot is Bytes { is_saved = true }
 
 pub fn Snapshot.screens(self) -> List<Id> {
   @records.keys().filter(id => @records[id].kind is :screen)
+}
+
+pub fn Snapshot.sources(self, id: Id) -> List<Id> {
+  @records.keys().filter(source => @records[source].targets.has(id))
 }
 
 // Returns the starts and all that they lead to, without entering any of `barred`. Each object comes

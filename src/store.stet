@@ -9,6 +9,7 @@ import ./graph { Graph, Id, Kind, Object, root }
 import ./page { Damaged }
 import ./pager { Pager }
 import ./routes
+import ./snapshot { Snapshot }
 import ./tables { Tables, Version }
 
 pub type Store { tables: Tables, pub readonly collector: Collector }
@@ -29,6 +30,8 @@ pub type Refusal =
   | doomed(Text)
   | already_collecting
   | version_taken(Text)
+  | no_version(Text)
+  | not_in_version(name: Text, version: Text)
 
 pub fn Refusal.message(self) -> Text {
   match self {
@@ -41,6 +44,9 @@ pub fn Refusal.message(self) -> Text {
       "{shlex.quote(name)} is being freed: no screen reached it when the collection started"
     :already_collecting => "a collection is running already"
     :version_taken(name) => "there's already a version named {shlex.quote(name)}"
+    :no_version(name) => "there's no version named {shlex.quote(name)}"
+    :not_in_version(name, version) =>
+      "version {shlex.quote(version)} has no object named {shlex.quote(name)}"
   }
 }
 
@@ -169,7 +175,11 @@ fn Store.surviving_id(edit self, name: Str) -> Id {
   id
 }
 
-pub fn Store.contents(edit self, name: Str) -> List<u8> { @tables.contents(@surviving_id(name)) }
+pub fn Store.contents(edit self, name: Str, version: Str?) -> List<u8> {
+  if version is some(saved) { return @recorded_contents(name, saved) }
+  id = @surviving_id(name)
+  @tables.contents(id, @tables.edition(id))
+}
 
 pub fn Store.set_contents(edit self, name: Str, contents: [u8]) {
   @tables.set_contents(@surviving_id(name), contents)
@@ -220,11 +230,15 @@ pub fn collect(folder: Path, units: Int) -> (Size, Int) {
 }
 
 // Lists of objects are in the order that they were added.
-pub fn Store.objects(edit self) -> List<Object> { @tables.ids().map(id => @tables.object(id)) }
+pub fn Store.objects(edit self, version: Str?) -> List<Object> {
+  if version is some(saved) { return @recorded_objects(saved) }
+  @tables.ids().map(id => @tables.object(id))
+}
 
 pub data Details { object: Object, targets: List<Text>, sources: List<Text> }
 
-pub fn Store.details(edit self, name: Str) -> Details {
+pub fn Store.details(edit self, name: Str, version: Str?) -> Details {
+  if version is some(saved) { return @recorded_details(name, saved) }
   id = @id(name)
   Details {
     object: @tables.object(id),

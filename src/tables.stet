@@ -1,5 +1,5 @@
 // The store's tables. Each is a B+ tree whose keys are pairs of numbers.
-part version_tables
+part editions, version_tables
 
 import bytes { Bytes }
 import crc
@@ -9,7 +9,7 @@ import ./graph { Graph, Id, Kind, Object, Work, root }
 import ./page { Damaged, Key, Node, Number, max_value_size }
 import ./pager { Pager }
 import ./plain_graph { PlainGraph }
-import ./snapshot { Record, Snapshot }
+import ./snapshot { Edition, Record, Snapshot }
 import ./tree
 
 // A table with no fixed root is made when it's first written to. The state's table then has the key
@@ -22,9 +22,10 @@ table Table | fixed_root: Number? {
   marks     | 5     // (id / marks_per_entry, 0) has a bit for each of those ids
   work      | 6     // (id, next target)
   state     | 7     // (0, piece) has a piece of the format's name and the collector's state
-  contents  | 8     // (id, piece) has a piece of the object's contents
+  contents  | 8     // (id, piece) has a piece of an edition of the object's contents
   versions  | none  // (0, piece) has a piece of the catalog, and (number, piece) of a snapshot
-  holds     | none  // (id, 0) has the number of versions that hold the object
+  holds     | none  // (id, edition) has the number of versions that hold that edition
+  editions  | none  // (id, edition) is today's edition, unless that's 0
 }
 
 const marks_per_entry = 512
@@ -112,14 +113,23 @@ fn Tables.clear_row(edit self, table: Table, row: Size) {
   for number in @row(table, row) { @remove_key(table, (row, number)) }
 }
 
-// Bytes of any length are kept as a row of numbered pieces.
-fn Tables.write_pieces(edit self, table: Table, row: Size, bytes: [u8]) {
-  @clear_row(table, row)
-  for number, piece in bytes.chunks(max_value_size).list() { @put(table, (row, number), piece) }
+// Bytes of any length are kept as a run of numbered pieces. A row has one run, but for contents,
+// where each edition has its own. A run has room for 4 TB.
+const pieces_per_run = 1 << 32
+
+fn Tables.write_pieces(edit self, table: Table, row: Size, bytes: [u8], run: Size = 0) {
+  first = run * pieces_per_run
+  while @first_in_row(table, row, first) is some(number) and number < first + pieces_per_run {
+    @remove_key(table, (row, number))
+  }
+
+  for number, piece in bytes.chunks(max_value_size).list() {
+    @put(table, (row, first + number), piece)
+  }
 }
 
-fn Tables.read_pieces(edit self, table: Table, row: Size) -> List<u8> {
-  var bytes = List<u8>(), number: Size = 0
+fn Tables.read_pieces(edit self, table: Table, row: Size, run: Size = 0) -> List<u8> {
+  var bytes = List<u8>(), number: Size = run * pieces_per_run
   while @get(table, (row, number)) is some(piece) {
     bytes.extend(piece)
     number += 1
@@ -171,9 +181,6 @@ pub fn Tables.set_kind(edit self, id: Id, kind: Kind) {
   @write_object(id, Object { ..@object(id), kind })
 }
 
-pub fn Tables.contents(edit self, id: Id) -> List<u8> { @read_pieces(:contents, id) }
-pub fn Tables.set_contents(edit self, id: Id, bytes: [u8]) { @write_pieces(:contents, id, bytes) }
-
 pub fn Tables.find(edit self, name: Str) -> Id? {
   for id in @row(:names, name_hash(name)) {
     if @object(id).name == name { return id }
@@ -219,6 +226,7 @@ pub Tables is Graph {
     if @first_in_row(:objects, id, 0) is none { return }
     @remove_key(:names, (name_hash(@object(id).name), id))
     @clear_row(:objects, id)
+    @clear_row(:editions, id)
   }
 
   fn is_screen(edit self, id: Id) -> Bool {
@@ -335,7 +343,9 @@ pub fn Tables.check(edit self) {
   }
 
   if names.sorted() != @keys(:names) { fail Damaged { what: "the index of names is wrong" } }
-  if starts != @targets(root) { fail Damaged { what: "the list of screens is wrong" } }
+  if starts != @targets(root) {
+    fail Damaged { what: "the list of screens and held objects is wrong" }
+  }
 
   links = @keys(:links)
   if links.map(((from, to)) => (to, from)).sorted() != @keys(:backlinks) {
@@ -352,4 +362,5 @@ pub fn Tables.check(edit self) {
   }
 
   @check_versions(stored)
+  @check_editions(stored)
 }

@@ -175,7 +175,7 @@ test "names with the same hash are told apart" {
 table Mistake | what: Str {
   lost_page   | "a page is lost, or used twice"
   lost_name   | "the index of names is wrong"
-  lost_screen | "the list of screens is wrong"
+  lost_screen | "the list of screens and held objects is wrong"
   half_a_link | "the links and the backlinks differ"
   dangling    | "a link has lost one of its objects"
   stray_piece | "some contents belong to no object"
@@ -206,4 +206,51 @@ test "an object that's on the work list twice is reported" {
   var tables = new_tables()
   for next_target in [2, 5] { tables.add_key(:work, (1, next_target)) }
   expect tables.plain_graph() fails Damaged { what: "object 1 is on the work list twice" }
+}
+
+table VersionMistake | what: Str {
+  lost_catalog       | "the list of versions can't be read"
+  unlisted           | "the list of versions is wrong"
+  same_name          | "the list of versions is wrong"
+  torn_snapshot      | "a version can't be read"
+  lost_record        | "a version has lost an object"
+  freed_object       | "a version has lost an object"
+  wrong_count        | "the counts of what versions hold are wrong"
+  lost_count         | "the counts of what versions hold are wrong"
+  unprotected        | "the list of screens and held objects is wrong"
+  two_editions       | "the list of today's contents is wrong"
+  stray_edition      | "some contents are neither today's nor a version's"
+}
+
+test "check finds versions that disagree with the rest" {
+  var tables = new_tables()
+  with Graph = edit tables {
+    Graph.add_object(1, Object { kind: :screen, name: "home" })
+    Graph.add_object(2, Object { kind: :style, name: "blue" })
+    for id in [1, 2] { Graph.add_link(root, id) }
+  }
+
+  tables.add_version("v1", tables.today())
+  tables.set_contents(1, "x")
+  tables.check()
+  mistake = each(VersionMistake.all)
+  match mistake {
+    :lost_catalog => tables.clear_row(:versions, catalog_row)
+    :unlisted => tables.set_versions([])
+    :same_name => tables.add_version("v1", tables.today())
+    :torn_snapshot => tables.write_pieces(:versions, 1, "x")
+    :lost_record =>
+      tables.write_pieces(:versions, 1, bytes.encode(tables.today().only(Set.of<Id>([1]))))
+    :freed_object => with Graph = edit tables {
+      Graph.remove_link(root, 2)
+      Graph.remove_object(2)
+    }
+    :wrong_count => tables.set_holds(2, 0, 2)
+    :lost_count => tables.clear_row(:holds, 1)
+    :unprotected => with Graph = edit tables { Graph.remove_link(root, 2) }
+    :two_editions => tables.add_key(:editions, (1, 2))
+    :stray_edition => tables.write_pieces(:contents, 2, "x", 1)
+  }
+
+  expect tables.check() fails Damaged { what: mistake.what }
 }

@@ -32,7 +32,11 @@ pub fn Tables.recorded(edit self, version: Version) -> Snapshot {
 pub fn Tables.today(edit self) -> Snapshot {
   var today = Snapshot {}
   for id in @ids() {
-    today.records[id] = Record { kind: @object(id).kind, targets: @targets(id) }
+    today.records[id] = Record {
+      kind: @object(id).kind,
+      edition: @edition(id),
+      targets: @targets(id),
+    }
   }
 
   today
@@ -44,22 +48,9 @@ pub fn Tables.add_version(edit self, name: Str, saved: Snapshot) {
   version = Version { number, name, screens: saved.screens().size, objects: saved.records.size }
   @set_versions(earlier + [version])
   @write_pieces(:versions, number, bytes.encode(saved))
-  for id, _ in saved.records { @set_holds(id, @holds(id) + 1) }
-}
-
-pub fn Tables.is_held(edit self, id: Id) -> Bool { @first_in_row(:holds, id, 0) is not none }
-
-fn Tables.holds(edit self, id: Id) -> Size {
-  value = @get(:holds, (id, 0)) else return 0
-  var at = 0
-  leb128.read(value, edit at).map(count => Size(count))
-    else fail Damaged { what: "object {id}'s count of versions can't be read" }
-}
-
-fn Tables.set_holds(edit self, id: Id, count: Size) {
-  var value = List<u8>()
-  leb128.put(edit value, u64(count))
-  @put(:holds, (id, 0), value)
+  for id, record in saved.records {
+    @set_holds(id, record.edition, @holds(id, record.edition) + 1)
+  }
 }
 
 fn Tables.check_versions(edit self, stored: Set<Id>) {
@@ -77,10 +68,10 @@ fn Tables.check_versions(edit self, stored: Set<Id>) {
       fail Damaged { what: "a version has lost an object" }
     }
 
-    for id, _ in saved.records { counts.increment((id, 0)) }
+    for id, record in saved.records { counts.increment((id, record.edition)) }
   }
 
-  if Map.of(@keys(:holds), key => (key, Int(@holds(key.0)))) != counts {
+  if Map.of(@keys(:holds), key => (key, Int(@holds(key.0, key.1)))) != counts {
     fail Damaged { what: "the counts of what versions hold are wrong" }
   }
 }

@@ -5,6 +5,18 @@ part of store
 
 pub fn Store.versions(edit self) -> List<Version> { @tables.versions() }
 
+fn Store.version(edit self, name: Str) -> Version {
+  @versions().first_where(version => version.name == name) else fail Refusal.no_version(name)
+}
+
+fn Store.recorded(edit self, version: Str) -> Snapshot { @tables.recorded(@version(version)) }
+
+// Returns the id of the object with this name, if the snapshot has it.
+fn Store.id_in(edit self, saved: Snapshot, name: Str) -> Id? {
+  id = try @tables.find(name)
+  if saved.records.has(id) { id } else { none }
+}
+
 pub fn Store.save(edit self, name: Str) {
   check_name(name)
   if @versions().any(version => version.name == name) { fail Refusal.version_taken(name) }
@@ -15,6 +27,26 @@ pub fn Store.save(edit self, name: Str) {
   // for a marked object goes back more than one link.
   for id in reached { @set_link(root, id, true) }
   @tables.add_version(name, today.only(reached))
+}
+
+fn Store.recorded_objects(edit self, version: Str) -> List<Object> {
+  @recorded(version).records.map((id, record) => Object { kind: record.kind, name: @name(id) })
+}
+
+fn Store.recorded_details(edit self, name: Str, version: Str) -> Details {
+  saved = @recorded(version)
+  id = @id_in(saved, name) else fail Refusal.not_in_version(name, version)
+  Details {
+    object: Object { kind: saved.records[id].kind, name },
+    targets: saved.records[id].targets.map(target => @name(target)),
+    sources: saved.sources(id).map(source => @name(source)),
+  }
+}
+
+fn Store.recorded_contents(edit self, name: Str, version: Str) -> List<u8> {
+  saved = @recorded(version)
+  id = @id_in(saved, name) else fail Refusal.not_in_version(name, version)
+  @tables.contents(id, saved.records[id].edition)
 }
 
 fn Store.oldest_holder(edit self, id: Id) -> Version {
