@@ -58,9 +58,24 @@ fn Tables.holds(edit self, id: Id, edition: Edition) -> Size {
 }
 
 fn Tables.set_holds(edit self, id: Id, edition: Edition, count: Size) {
+  if count == 0 { return @remove_key(:holds, (id, edition)) }
   var value = List<u8>()
   leb128.put(edit value, u64(count))
   @put(:holds, (id, edition), value)
+}
+
+fn Tables.hold(edit self, id: Id, edition: Edition) {
+  @set_holds(id, edition, @holds(id, edition) + 1)
+}
+
+fn Tables.let_go(edit self, id: Id, edition: Edition) {
+  count = Size.of(@holds(id, edition) - 1) else fail wrong_holds()
+  @set_holds(id, edition, count)
+  @free_if_unneeded(id, edition)
+}
+
+fn wrong_holds() -> Damaged {
+  Damaged { what: "the counts of what versions hold are wrong" }
 }
 
 pub fn Tables.is_held(edit self, id: Id) -> Bool { @first_in_row(:holds, id, 0) is not none }

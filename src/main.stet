@@ -35,6 +35,7 @@ type Command =
   | show(name: Text, View)  // print an object's links
   | save(version: Text)  // record all that the screens reach, under a name
   | versions  // print the versions, oldest first
+  | drop(version: Text)  // forget a version
   | check  // read the whole store, and report any damage
 
 type Units = Int where it >= 1
@@ -107,6 +108,7 @@ fn run(folder: Path, command: Command) {
       print(store.read(folder, (edit design) => report.details(design.details(name, view.version))))
     :save(version) => store.change(folder, (edit design) => design.save(version))
     :versions => print(store.read(folder, (edit design) => report.versions(design.versions())))
+    :drop(version) => store.change(folder, (edit design) => design.drop(version))
     :check => {
       store.read(folder, (edit design) => design.check())
       print("ok\n")

@@ -791,3 +791,54 @@ test "contents that haven't changed are stored once, even if they're put again" 
     expect pages_file().size < size + photo_size / 4
   })
 }
+
+test "dropping a version frees its name, and leaves the others as they were" with scenarios {
+  with_sample(() => {
+    _ = ok("put card", "rounded")
+    for name in ["v1", "v2"] { _ = ok("save {name}") }
+    _ = ok("put card", "square")
+    _ = ok("retire settings")
+    expect ok("drop v1") == ""
+    expect_refusal("drop v1", "there's no version named v1")
+    _ = ok("save v1")
+    expect ok("versions") == "v2: screens 2, objects 5\nv1: screens 1, objects 1\n"
+    expect ok("collect") == "freed 2; collection 1 is finished\n"
+    expect ok("get card --in v2") == "rounded"
+
+    _ = ok("drop v2")
+    expect ok("get card") == "square"
+    expect ok("collect") == "freed 4; collection 2 is finished\n"
+    _ = ok("drop v1")
+    expect ok("collect") == "freed 0; collection 3 is finished\n"
+    expect ok("list") == "screen home\n" and ok("versions") == ""
+  })
+}
+
+test "what a drop puts out of use lasts until the next collection to start" with scenarios {
+  with_sample(() => {
+    _ = ok("save v1")
+    _ = ok("retire settings")
+    _ = ok("start")
+    for _ in 0..each(0..26) { _ = ok("step --work 1") }
+    before = ok("status")
+    _ = ok("drop v1")
+    expect ok("status") == before
+    _ = ok("step")
+    expect ok("why blue")
+      == "blue is kept until the next collection: no screen reaches it, but it was in use when collection 1 started\n"
+    expect ok("collect") == "freed 4; collection 2 is finished\n"
+  })
+}
+
+test "room that only a dropped version needed is used again" with scenarios {
+  with_sample(() => {
+    sizes = List.filled_by(8, number => {
+      _ = ok("put card", "{number}".repeat(photo_size))
+      if number > 0 { _ = ok("drop v") }
+      _ = ok("save v")
+      pages_file().size
+    })
+
+    expect sizes[7] < sizes[1] + photo_size / 10
+  })
+}

@@ -48,9 +48,16 @@ pub fn Tables.add_version(edit self, name: Str, saved: Snapshot) {
   version = Version { number, name, screens: saved.screens().size, objects: saved.records.size }
   @set_versions(earlier + [version])
   @write_pieces(:versions, number, bytes.encode(saved))
-  for id, record in saved.records {
-    @set_holds(id, record.edition, @holds(id, record.edition) + 1)
-  }
+  for id, record in saved.records { @hold(id, record.edition) }
+}
+
+// Returns the objects that it held.
+pub fn Tables.remove_version(edit self, version: Version) -> List<Id> {
+  saved = @recorded(version)
+  @set_versions(@versions().filter(other => other != version))
+  @clear_row(:versions, version.number)
+  for id, record in saved.records { @let_go(id, record.edition) }
+  saved.records.keys()
 }
 
 fn Tables.check_versions(edit self, stored: Set<Id>) {
@@ -71,9 +78,7 @@ fn Tables.check_versions(edit self, stored: Set<Id>) {
     for id, record in saved.records { counts.increment((id, record.edition)) }
   }
 
-  if Map.of(@keys(:holds), key => (key, Int(@holds(key.0, key.1)))) != counts {
-    fail Damaged { what: "the counts of what versions hold are wrong" }
-  }
+  if Map.of(@keys(:holds), key => (key, Int(@holds(key.0, key.1)))) != counts { fail wrong_holds() }
 }
 
 fn is_whole(version: Version, saved: Snapshot, stored: Set<Id>) -> Bool {

@@ -29,6 +29,12 @@ pub fn Store.save(edit self, name: Str) {
   @tables.add_version(name, today.only(reached))
 }
 
+pub fn Store.drop(edit self, name: Str) {
+  for id in @tables.remove_version(@version(name)) {
+    if not @tables.is_held(id) { @update_root_link(id) }
+  }
+}
+
 fn Store.recorded_objects(edit self, version: Str) -> List<Object> {
   @recorded(version).records.map((id, record) => Object { kind: record.kind, name: @name(id) })
 }
