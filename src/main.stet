@@ -35,6 +35,7 @@ type Command =
   | show(name: Text, View)  // print an object's links
   | save(version: Text)  // record all that the screens reach, under a name
   | versions  // print the versions, oldest first
+  | restore(version: Text)  // bring back a version
   | drop(version: Text)  // forget a version
   | check  // read the whole store, and report any damage
 
@@ -108,6 +109,7 @@ fn run(folder: Path, command: Command) {
       print(store.read(folder, (edit design) => report.details(design.details(name, view.version))))
     :save(version) => store.change(folder, (edit design) => design.save(version))
     :versions => print(store.read(folder, (edit design) => report.versions(design.versions())))
+    :restore(version) => store.change(folder, (edit design) => design.restore(version))
     :drop(version) => store.change(folder, (edit design) => design.drop(version))
     :check => {
       store.read(folder, (edit design) => design.check())

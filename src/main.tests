@@ -842,3 +842,61 @@ test "room that only a dropped version needed is used again" with scenarios {
     expect sizes[7] < sizes[1] + photo_size / 10
   })
 }
+
+test "restoring a version brings back what it holds, and only retires the rest" with scenarios {
+  with_sample(() => {
+    _ = ok("put card", "rounded")
+    _ = ok("save v1")
+    _ = ok(
+      "apply",
+      "retire settings\nmove button card home\nadd style red card\nadd screen promo\nlink promo blue",
+    )
+    for name in ["card", "blue", "promo"] { _ = ok("put {name}", "new") }
+    expect ok("collect") == "freed 2; collection 1 is finished\n"
+    expect_refusal("restore v2", "there's no version named v2")
+
+    expect ok("restore v1") == ""
+    expect ok("list") == live_objects + "style red\ncomponent promo\n"
+    expect ok("show button") == "component button\n  -> blue\n  <- card\n"
+    expect ok("show promo") == "component promo\n  -> blue\n"
+    expect ["card", "blue", "promo"].map(name => ok("get {name}")).join(",") == "rounded,,new"
+
+    _ = ok("put card", "square")
+    expect ok("get card --in v1") == "rounded"
+    expect ok("collect") == "freed 2; collection 2 is finished\n"
+  })
+}
+
+test "what a restore puts out of use lasts until the next collection to start" with scenarios {
+  with_sample(() => {
+    _ = ok("save v1")
+    _ = ok("apply", "unlink card button\nadd screen promo\nadd style red card\nadd style gold red")
+    _ = ok("start")
+    for _ in 0..each(0..36) { _ = ok("step --work 1") }
+    before = ok("status")
+    _ = ok("restore v1")
+    expect ok("status") == before and ok("check") == "ok\n"
+    _ = ok("step")
+    expect ok("list") == live_objects + "component promo\nstyle red\nstyle gold\n"
+    expect ok("collect") == "freed 3; collection 2 is finished\n"
+  })
+}
+
+test "restored contents are stored once" with scenarios {
+  with_sample(() => {
+    for name in ["a", "b"] {
+      _ = ok("put card", name.repeat(photo_size))
+      _ = ok("save {name}")
+    }
+
+    size = pages_file().size
+    for number in 0..6 {
+      name = ["a", "b"][number % 2]
+      _ = ok("restore {name}")
+      _ = ok("save v{number}")
+      expect ok("get card") == name.repeat(photo_size)
+    }
+
+    expect pages_file().size < size + photo_size / 10
+  })
+}

@@ -9,7 +9,7 @@ import ./graph { Graph, Id, Kind, Object, root }
 import ./page { Damaged }
 import ./pager { Pager }
 import ./routes
-import ./snapshot { Snapshot }
+import ./snapshot { Record, Snapshot }
 import ./tables { Tables, Version }
 
 pub type Store { tables: Tables, pub readonly collector: Collector }

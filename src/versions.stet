@@ -29,6 +29,28 @@ pub fn Store.save(edit self, name: Str) {
   @tables.add_version(name, today.only(reached))
 }
 
+pub fn Store.restore(edit self, version: Str) {
+  saved = @recorded(version)
+  for id, record in saved.records {
+    @restore_object(id, record)
+    if @tables.object(id).kind != record.kind { @set_kind(id, record.kind) }
+  }
+
+  for id in @tables.targets(root) {
+    if not saved.records.has(id) and @tables.object(id).kind is :screen {
+      @set_kind(id, :component)
+    }
+  }
+}
+
+// Gives the object its recorded contents and outgoing links.
+fn Store.restore_object(edit self, id: Id, record: Record) {
+  @tables.set_edition(id, record.edition)
+  (linked, wanted) = (Set.of(@tables.targets(id)), Set.of(record.targets))
+  for target in linked.difference(wanted) { @set_link(id, target, false) }
+  for target in wanted.difference(linked) { @set_link(id, target, true) }
+}
+
 pub fn Store.drop(edit self, name: Str) {
   for id in @tables.remove_version(@version(name)) {
     if not @tables.is_held(id) { @update_root_link(id) }
