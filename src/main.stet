@@ -35,7 +35,7 @@ type Command =
   | show(name: Text, View)  // print an object's links
   | save(version: Text)  // record all that the screens reach, under a name
   | versions  // print the versions, oldest first
-  | restore(version: Text)  // bring back a version
+  | restore(version: Text, screen: Text?)  // bring back a version, or one of its screens
   | drop(version: Text)  // forget a version
   | check  // read the whole store, and report any damage
 
@@ -109,7 +109,13 @@ fn run(folder: Path, command: Command) {
       print(store.read(folder, (edit design) => report.details(design.details(name, view.version))))
     :save(version) => store.change(folder, (edit design) => design.save(version))
     :versions => print(store.read(folder, (edit design) => report.versions(design.versions())))
-    :restore(version) => store.change(folder, (edit design) => design.restore(version))
+    :restore(version, screen) => store.change(folder, (edit design) => {
+      if screen is some(name) {
+        design.restore_screen(version, name)
+      } else {
+        design.restore(version)
+      }
+    })
     :drop(version) => store.change(folder, (edit design) => design.drop(version))
     :check => {
       store.read(folder, (edit design) => design.check())

@@ -900,3 +900,56 @@ test "restored contents are stored once" with scenarios {
     expect pages_file().size < size + photo_size / 10
   })
 }
+
+test "the ticket's example brings back a retired screen, and leaves a shared card alone"
+    with scenarios {
+  with_store(() => {
+    _ = ok(
+      "apply",
+      "add screen home\nadd screen promo\nadd component card home\nlink promo card\n"
+        + "add component banner promo\nadd style gold banner\nadd style stray\n",
+    )
+    expect ok("save v1") == ""
+    _ = ok(
+      "apply",
+      "retire promo\nunlink banner gold\nadd style red banner\nadd style blue card\nadd style scrap\n",
+    )
+    expect ok("collect") == "freed 2; collection 1 is finished\n"
+    expect ok("why banner") == "banner is kept: version v1 holds banner\n"
+    expect ok("why red") == "red is kept: version v1 holds banner -> red\n"
+    expect ok("restore v1 promo") == ""
+    expect ok("collect") == "freed 1; collection 2 is finished\n"
+    expect ok("why gold") == "gold is kept: screen promo -> banner -> gold\n"
+    expect ok("show card") == "component card\n  -> blue\n  <- home\n  <- promo\n"
+  })
+}
+
+test "restoring a screen brings back what others reach only through it, and stops at the rest"
+    with scenarios {
+  with_sample(() => {
+    _ = ok("apply", "link home settings\nlink settings home\nadd screen help settings")
+    _ = ok("save v1")
+
+    // Now button is shared, and blue is only behind it in the version.
+    _ = ok("apply", "link home button\nunlink button blue\nunlink card button\nretire help")
+    if each(true, false) { _ = ok("retire settings") }
+    names: List<Text> = ["home", "settings", "card", "button", "blue", "help"]
+    for name in names { _ = ok("put {name}", "new") }
+
+    _ = ok("restore v1 settings")
+    expect names.filter(name => ok("get {name}") == "new").join(" ") == "home button blue"
+    expect ok("show button") == "component button\n  <- home\n  <- card\n"
+    expect ok("list") == all_objects + "component help\n"
+  })
+}
+
+test "only what was a screen in a version can be restored by itself" with scenarios {
+  with_sample(() => {
+    _ = ok("save v1")
+    _ = ok("add screen promo")
+    expect_refusal("restore v1 card", "card wasn't a screen in version v1")
+    expect_refusal("restore v1 promo", "version v1 has no object named promo")
+    expect_refusal("restore v1 nothing", "version v1 has no object named nothing")
+    expect_refusal("restore v2 home", "there's no version named v2")
+  })
+}

@@ -36,6 +36,13 @@ pub fn Snapshot.reach(self, starts: [Id], barred: Set<Id> = Set()) -> Set<Id> {
   reached
 }
 
+// Returns the objects that restoring one of this snapshot's screens brings back. Today's other
+// screens, and what they reach without passing through it, are shared and so are left out.
+pub fn Snapshot.part_to_restore(self, screen: Id, today: Snapshot) -> Set<Id> {
+  shared_objects = today.reach(today.screens(), Set.of([screen]))
+  @reach([screen], shared_objects)
+}
+
 pub fn Snapshot.only(take self, ids: Set<Id>) -> Snapshot {
   var records = take @records
   records.retain((id, _) => ids.has(id))

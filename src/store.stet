@@ -32,6 +32,7 @@ pub type Refusal =
   | version_taken(Text)
   | no_version(Text)
   | not_in_version(name: Text, version: Text)
+  | not_a_saved_screen(name: Text, version: Text)
 
 pub fn Refusal.message(self) -> Text {
   match self {
@@ -47,6 +48,8 @@ pub fn Refusal.message(self) -> Text {
     :no_version(name) => "there's no version named {shlex.quote(name)}"
     :not_in_version(name, version) =>
       "version {shlex.quote(version)} has no object named {shlex.quote(name)}"
+    :not_a_saved_screen(name, version) =>
+      "{shlex.quote(name)} wasn't a screen in version {shlex.quote(version)}"
   }
 }
 

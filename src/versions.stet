@@ -43,6 +43,17 @@ pub fn Store.restore(edit self, version: Str) {
   }
 }
 
+pub fn Store.restore_screen(edit self, version: Str, name: Str) {
+  saved = @recorded(version)
+  screen = @id_in(saved, name) else fail Refusal.not_in_version(name, version)
+  if saved.records[screen].kind is not :screen { fail Refusal.not_a_saved_screen(name, version) }
+  for id in saved.part_to_restore(screen, @tables.today()) {
+    @restore_object(id, saved.records[id])
+  }
+
+  @set_kind(screen, :screen)
+}
+
 // Gives the object its recorded contents and outgoing links.
 fn Store.restore_object(edit self, id: Id, record: Record) {
   @tables.set_edition(id, record.edition)
