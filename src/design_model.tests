@@ -1,11 +1,13 @@
-// SPEC.md and NOTES.md in memory, by name, with no ids, marks or pages. A collection decides what's
-// garbage the moment that it starts. The model doesn't say when each piece of it goes.
+// SPEC.md, README.md and NOTES.md in memory, by name, with no ids, marks or pages. A collection
+// decides what's garbage the moment that it starts. The model doesn't say when each piece of it
+// goes.
 
 pub data Item { kind: Text, targets: Set<Text> = Set(), contents: Text = "" }
 
 pub data Design {
-  items: Map<Text, Item> = Map(),  // in the order that they were added
-  garbage: Set<Text> = Set(),      // what the running collection has yet to free
+  items: Map<Text, Item> = Map(),                // in the order that they were added
+  garbage: Set<Text> = Set(),                    // what the running collection has yet to free
+  versions: Map<Text, Map<Text, Item>> = Map(),  // whole copies, oldest first
   is_collecting: Bool = false,
   collections: Int = 0,
   freed: Int = 0,
@@ -40,13 +42,16 @@ pub fn Design.apply(edit self, words: [Text]) -> Bool {
   true
 }
 
-// Each object that a screen reaches, with the fewest links that it takes.
-pub fn Design.distances(self) -> Map<Text, Int> {
-  var found = Map<Text, Int>(), visited = 0
-  for name, item in @items {
-    if item.kind == "screen" { found[name] = 0 }
-  }
+pub fn Design.screens(self) -> List<Text> {
+  @items.keys().filter(name => @items[name].kind == "screen")
+}
 
+pub fn Design.held(self) -> List<Text> { @versions.values().flat_map(items => items.keys()) }
+
+// Each object that the starts reach, with the fewest links that it takes.
+pub fn Design.distances(self, starts: [Text]) -> Map<Text, Int> {
+  var found = Map<Text, Int>(), visited = 0
+  for name in starts { found[name] = 0 }
   while visited < found.size {
     (name, distance) = (copy found.key_at(visited), found.value_at(visited))
     for target in @items[name].targets { _ = found.get_or_insert(target, distance + 1) }
@@ -56,9 +61,61 @@ pub fn Design.distances(self) -> Map<Text, Int> {
   found
 }
 
+// A store that has only what the version recorded.
+pub fn Design.in_version(self, version: Str) -> Design? {
+  Design { items: try @versions.get(version) }
+}
+
+// Like `apply`, for `save`, `drop` and `restore`.
+pub fn Design.use_version(edit self, words: [Text]) -> Bool {
+  match words.map(word => word[..])[..] {
+    ["save", version] if not @versions.has(version) => {
+      reached = @distances(@screens())
+      @versions[version] = @items.filter((name, _) => reached.has(name))
+    }
+    ["drop", version] if @versions.has(version) => @versions.retain((name, _) => name != version)
+    ["restore", version] if @versions.has(version) => {
+      for name in @screens() { @items[name].kind = "component" }
+      for name, item in @versions[version] { @items[name] = item }
+    }
+    ["restore", version, screen]
+      if @in_version(version) is some(saved) and saved.screens().has(screen) =>
+        @restore_screen(saved, screen)
+    else => return false
+  }
+
+  true
+}
+
+fn Design.restore_screen(edit self, saved: Design, screen: Str) {
+  // A chain that passes through the screen needs one of its links.
+  var without = Design { items: @items }
+  without.items[screen].targets.clear()
+  reached = without.distances(@screens())
+
+  var waiting: List<Text> = [screen], met = Set<Text>()
+  while waiting.pop() is some(name) {
+    is_shared = name != screen and reached.has(name)
+    if is_shared or not met.add(name) { continue }
+    @items[name] = Item { ..saved.items[name], kind: @items[name].kind }
+    waiting.extend(saved.items[name].targets.keys())
+  }
+
+  @items[screen].kind = "screen"
+}
+
+// What `versions` prints.
+pub fn Design.catalog(self) -> Text {
+  @versions
+    .map((name, items) => {
+      "{name}: screens {items.count((_, item) => item.kind == "screen")}, objects {items.size}\n"
+    })
+    .join("")
+}
+
 pub fn Design.start(edit self) {
-  reached = @distances()
-  @garbage = Set.of(@items.keys().filter(name => not reached.has(name)))
+  in_use = @distances(@screens() + @held())
+  @garbage = Set.of(@items.keys().filter(name => not in_use.has(name)))
   @is_collecting = true
   @collections += 1
   @freed = 0

@@ -53,11 +53,7 @@ fn Session.any_edit(edit self) -> List<Text> {
     }
     2 | 3 => ["link", from, @any_name()]
     4 | 5 => ["unlink", from, to]
-    6 => [
-      "retire",
-      @rng.choice(@model.items.keys().filter(name => @model.items[name].kind == "screen"))
-        else from,
-    ]
+    6 => ["retire", @rng.choice(@model.screens()) else from]
     else => ["move", to, from, @any_name()]
   }
 }
@@ -121,14 +117,21 @@ pub fn Session.collect(edit self) {
 }
 
 fn Session.put(edit self, name: Str) {
-  contents = "{@rng.below(1000)},".repeat(@rng.below(3000))
+  @put_contents(name, "{@rng.below(1000)},".repeat(@rng.below(3000)))
+}
+
+fn Session.put_contents(edit self, name: Str, contents: Str) {
   expect_verdict(@model.may_use(name), "put {name}", contents)
   if @model.may_use(name) { @model.items[name].contents = contents }
 }
 
 fn Session.expect_reason(self, name: Str) {
   reason = output_of("why {name}").trim_end() + ""
-  distance = @model.distances().get(name) else {
+  distance = @model.distances(@model.screens()).get(name) else {
+    if @model.distances(@model.held()).get(name) is some(hops) {
+      return @expect_holder(name, reason, hops)
+    }
+
     verdict = if @model.garbage.has(name) { "is being freed" } else { "is kept until the next" }
     expect reason.starts_with("{name} {verdict}")
     return
@@ -140,8 +143,20 @@ fn Session.expect_reason(self, name: Str) {
   }
 
   chain = reason.trim_prefix("{name} is kept: screen ").split_text(" -> ").list()
-  expect chain.size == distance + 1 and chain.last() == name
+  @expect_chain(chain, name, distance)
   expect @model.items[chain[0]].kind == "screen"
+}
+
+fn Session.expect_holder(self, name: Str, reason: Str, distance: Int) {
+  (version, rest) = reason.trim_prefix("{name} is kept: version ").cut_text(" holds ")
+  chain = (rest else panic("{reason}")).split_text(" -> ").list()
+  @expect_chain(chain, name, distance)
+  expect @model.versions.keys().first_where(other => @model.versions[other].has(chain[0]))
+    == version
+}
+
+fn Session.expect_chain(self, chain: [Str], name: Str, distance: Int) {
+  expect chain.size == distance + 1 and chain.last() == name
   for at in 1..chain.size { expect @model.has_link(chain[at - 1], chain[at]) }
 }
 
@@ -169,5 +184,50 @@ pub fn Session.act(edit self, most_work: Int) {
     13 => @start()
     14 => expect output_of("check") == "ok\n"
     else => @step(1 + @rng.below(most_work))
+  }
+}
+
+// Asks a version all that there is to ask about one object.
+pub fn Session.inspect_version(self, version: Str, name: Str) {
+  saved = @model.in_version(version) else return expect_verdict(false, "list --in {version}")
+  expect output_of("list --in {version}") == saved.listing()
+  if not saved.items.has(name) {
+    for command in ["get", "show"] { expect_verdict(false, "{command} {name} --in {version}") }
+    return
+  }
+
+  expect output_of("get {name} --in {version}") == saved.items[name].contents
+  expect output_of("show {name} --in {version}") == saved.details(name)
+}
+
+// Runs `save`, `restore` or `drop`, which frees nothing.
+pub fn Session.use_version(edit self, words: [Text]) {
+  expect_verdict(@model.use_version(words), words.join(" "))
+  expect output_of("versions") == @model.catalog() and output_of("list") == @model.listing()
+  expect output_of("check") == "ok\n"
+}
+
+// Like `act`, but half of the commands are about versions.
+pub fn Session.act_with_versions(edit self, most_work: Int) {
+  version = "v{@rng.below(4)}"
+  saved = @model.in_version(version) else Design {}
+  name = @rng.choice(saved.items.keys()) else @any_name()
+  match @rng.below(24) {
+    0..=2 => @use_version(["save", version])
+    3 => @use_version(["drop", version])
+    4 => @use_version(["restore", version])
+    5 | 6 => @use_version(["restore", version, @rng.choice(saved.screens() + [name]) else name])
+    7 => @inspect_version(version, @any_name())
+    8 => @inspect(name)
+    9 | 10 => @put(name)
+    11 => if saved.items.get(name) is some(item) { @put_contents(name, item.contents) }
+    else => @act(most_work)
+  }
+}
+
+pub fn Session.inspect_all(self) {
+  for name in @model.items.keys() {
+    @inspect(name)
+    for version in @model.versions.keys() { @inspect_version(version, name) }
   }
 }

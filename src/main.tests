@@ -953,3 +953,37 @@ test "only what was a screen in a version can be restored by itself" with scenar
     expect_refusal("restore v2 home", "there's no version named v2")
   })
 }
+
+test "any mix of commands with versions agrees with the model" (seed: u32) with scenarios {
+  set_time_limit(120s)
+  with_store(() => {
+    var session = Session.new(seed)
+    for kind in ["screen", "style", "screen", "screen"] { session.import_part(kind, 4, 0) }
+    for _ in 0..150 { session.act_with_versions(16) }
+    session.inspect_all()
+
+    // Once its versions are gone, the store keeps only what a screen reaches.
+    for version in session.model.versions.keys() {
+      session.use_version(["restore", version])
+      session.collect()
+      session.inspect_all()
+      session.use_version(["drop", version])
+    }
+
+    session.collect()
+  })
+}
+
+test "versions agree with the model while their pages split and are freed" (seed: u32)
+    with scenarios {
+  set_time_limit(120s)
+  with_store(() => {
+    var session = Session.new(seed)
+    for kind in ["screen", "style", "screen"] { session.import_part(kind, 500, 0) }
+    session.step(500)
+    session.use_version(["save", "v0"])
+    for _ in 0..50 { session.act_with_versions(1500) }
+    for version in session.model.versions.keys() { session.use_version(["drop", version]) }
+    session.collect()
+  })
+}
