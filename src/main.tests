@@ -987,3 +987,82 @@ test "versions agree with the model while their pages split and are freed" (seed
     session.collect()
   })
 }
+
+const version_reads: List<Text> = [
+  "db versions",
+  "db list --in v1",
+  "db get card --in v1",
+  "db show button --in v1",
+]
+
+// Version v1 is the sample. It alone needs some pages of contents, and a collection is marking.
+fn with_edited_version(scene: fn()) {
+  with_sample(() => {
+    _ = ok("put card", "y".repeat(6000))
+    _ = ok("save v1")
+    _ = ok("put card", "square")
+    _ = ok("apply", "retire settings\nunlink button blue\nadd screen promo")
+    _ = ok("start")
+    _ = ok("step --work 2")
+    scene()
+  })
+}
+
+table VersionChange | command: Str {
+  save              | "save v2"
+  restore           | "restore v1"
+  restore_screen    | "restore v1 settings"
+  drop              | "drop v1"
+  put               | "put card"
+  step              | "step --work 100"
+}
+
+test "whatever fails, a change to a store with versions is whole or not made" with scenarios {
+  set_time_limit(120s)
+  with_edited_version(() => {
+    command = each(VersionChange.all).command
+    scenarios.check_all_or_nothing("db {command}", input: "x", reads: reads + version_reads)
+  })
+}
+
+test "whatever fails, a store's first version is saved whole or not at all" with scenarios {
+  set_time_limit(120s)
+  with_store(() => {
+    write_file("db/pages", unversioned_store)
+    scenarios.check_all_or_nothing("db save v1", reads: reads + version_reads)
+    _ = run_command("db save v1")
+    expect ok("get card --in v1") == "rounded"
+  })
+}
+
+test "two commands at once on a store with versions act as if one ran after the other" (
+  first: VersionChange,
+  second: VersionChange,
+) with scenarios {
+  set_time_limit(120s)
+  with_edited_version(() => {
+    scenarios.check_concurrent(
+      "db {first.command}",
+      "db {second.command}",
+      reads: reads + version_reads,
+    )
+  })
+}
+
+test "damage to any page of a store with versions is reported" with scenarios {
+  with_edited_version(() => {
+    good = pages_file()
+    for number in 0..good.size / page.page_size {
+      var bad = copy good
+      bad[number * page.page_size + 9] ^= 1
+      write_file("db/pages", bad)
+      reported = damage_report("page {number} doesn't match its checksum")
+      expect run_command("db check") == reported
+      outcome = run_command("db get card --in v1")
+      expect outcome == reported
+        or outcome == CommandResult { exit_code: 0, stdout: "y".repeat(6000) }
+    }
+
+    write_file("db/pages", good)
+  })
+}
