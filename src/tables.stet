@@ -12,8 +12,8 @@ import ./plain_graph { PlainGraph }
 import ./snapshot { Edition, Record, Snapshot }
 import ./tree
 
-// A table with no fixed root is made when it's first written to. The state's table then has the key
-// (the table's position here, its root), so these rows have to keep their order.
+// The tables with no fixed root are made with a store's first version. The state's table then has
+// the key (the table's position here, its root), so these rows have to keep their order.
 table Table | fixed_root: Number? {
   objects   | 1     // (id, piece) has a piece of the object's kind and name
   names     | 2     // (the name's hash, id)
@@ -64,21 +64,13 @@ fn Tables.root_of(edit self, table: Table) -> Number? fails Damaged | io.Error {
   table.fixed_root else @first_in_row(:state, Int(table), 0)
 }
 
-fn Tables.make_root(edit self, table: Table) -> Number fails Damaged | io.Error {
-  state = @state()
-  number = @pager.allocate(table.new_root())
-  @add_key(:state, (Int(table), number))
-  @set_state(state)  // The format may have changed.
-  number
-}
-
 fn Tables.get(edit self, table: Table, key: Key) -> List<u8>? {
   top = try @root_of(table)
   tree.get(edit @pager, top, key)
 }
 
 fn Tables.put(edit self, table: Table, key: Key, value: [u8]) {
-  top = @root_of(table) else @make_root(table)
+  top = @root_of(table) else panic("the first version makes its tables before they're written to")
   tree.put(edit @pager, top, key, value)
 }
 

@@ -42,8 +42,19 @@ pub fn Tables.today(edit self) -> Snapshot {
   today
 }
 
+fn Tables.make_version_tables(edit self) {
+  state = @state()
+  for table in Table.all.filter(table => table.fixed_root is none) {
+    @add_key(:state, (Int(table), @pager.allocate(table.new_root())))
+  }
+
+  // This gives it the new format's name.
+  @set_state(state)
+}
+
 pub fn Tables.add_version(edit self, name: Str, saved: Snapshot) {
   earlier = @versions()
+  if @root_of(:versions) is none { @make_version_tables() }
   number = (earlier.last()?.number else catalog_row) + 1
   version = Version { number, name, screens: saved.screens().size, objects: saved.records.size }
   @set_versions(earlier + [version])
