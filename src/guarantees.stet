@@ -62,7 +62,8 @@ pub proof fn the_audit_tests_soundness(graph: PlainGraph, state: Collector) {
   claim (audit.find_fault(graph, state) is none) == is_sound(graph, state)
 }
 
-// A chain of links from the root, whose first link therefore leads to a screen.
+// A chain of links from the root, whose first link therefore leads to a screen or a held object. So
+// an object is in use exactly if it's reachable.
 pub spec data Route { ids: List<Id> }
 
 pub spec fn leads_to(graph: PlainGraph, route: Route, id: Id) -> Bool {
@@ -173,7 +174,7 @@ pub fn advance(edit graph: PlainGraph, edit state: Collector) {
   prove if phase is :sweeping(_) { misses_no_link(graph, state) }
 }
 
-// An object that a screen reaches is never freed, and never loses a part.
+// An object in use is never freed, and never loses a part.
 pub fn advance_spares_the_reachable(edit graph: PlainGraph, edit state: Collector) {
   proved require is_sound(graph, state)
   claim every id: Id {

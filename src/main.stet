@@ -3,6 +3,7 @@ import cli
 import io
 import system
 import ./batch { BadLine }
+import ./collector { Collector }
 import ./graph { Kind }
 import ./page { Damaged }
 import ./pager
@@ -71,6 +72,11 @@ fn run(folder: Path, command: Command) {
   }
 
   claim if fails Refusal(_) or fails BadLine(_) { pager.Pager.commit never called }
+
+  // Only `save` and `drop` make or forget a version, and no command on versions takes a step.
+  claim if command is not :save(_) { tables.Tables.add_version never called }
+  claim if command is not :drop(_) { tables.Tables.remove_version never called }
+  claim if command is :save(_) | :restore(_, _) | :drop(_) { Collector.advance never called }
 
   match command {
     :init => tables.create(folder)

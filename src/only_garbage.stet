@@ -1,5 +1,5 @@
 // A collector that freed or refused too much could meet the claims in guarantees.stet. These say
-// that it spares all but `garbage`, the objects that no screen reached when it started.
+// that it spares all but `garbage`, the objects that weren't in use when it started.
 import ./collector { Collector }
 import ./graph { Graph, Id, Object, root }
 import ./guarantees { Route, is_intact, is_reachable, is_safe, is_sound, is_stored, leads_to }
@@ -41,7 +41,7 @@ pub fn start(edit graph: PlainGraph, edit state: Collector, garbage: Set<Id>) {
       every id in group.ids { not is_reachable(before, id) }
     }
   } by {
-    no_screen_reaches(before, group)
+    none_is_in_use(before, group)
   }
 }
 
@@ -107,7 +107,7 @@ proof fn marking_leaves_only_garbage(graph: PlainGraph, state: Collector, garbag
   prove is_cut_off(graph, state, unmarked)
 }
 
-pub proof fn no_screen_reaches(graph: PlainGraph, group: Group) {
+proof fn none_is_in_use(graph: PlainGraph, group: Group) {
   require not group.ids.has(root)
   require is_closed(graph.links, group)
   claim every id in group.ids { not is_reachable(graph, id) }

@@ -1,5 +1,5 @@
-// What's proved about the search behind `why`.
-import ./graph { Graph, Id }
+// What's proved about the searches behind `why`.
+import ./graph { Graph, Id, root }
 import ./plain_graph { PlainGraph }
 import ./routes { Group, has_links, is_chain, is_closed, try_start }
 
@@ -20,6 +20,27 @@ pub fn from_screen(edit graph: PlainGraph, id: Id) -> List<Id>? {
   found = with Graph = edit graph { routes.from_screen(id) }
   prove has_links(graph.links)
   prove every try_start(member, _) returned is_screen { is_screen == graph.screens.has(member) }
+  proof chains_start_inside(graph, id)
+  found
+}
+
+// The same, from an object that the root links to, as it does to those that versions hold.
+pub fn from_screen_or_held(edit graph: PlainGraph, id: Id) -> List<Id>? {
+  claim succeeds and identical(graph, old graph)
+  claim if succeeds and result is some(route) {
+    route.size > 0 and graph.links.has((root, route[0])) and route[route.size - 1] == id
+  }
+
+  claim if succeeds and result is some(route) { is_chain(graph.links, route) }
+  claim every chain: Group {
+    if succeeds and result is none and ends_at(graph, chain, id) {
+      not graph.links.has((root, chain.ids[0]))
+    }
+  }
+
+  found = with Graph = edit graph { routes.from_screen_or_held(id) }
+  prove has_links(graph.links)
+  prove every try_start(member, _) returned is_start { is_start == graph.links.has((root, member)) }
   proof chains_start_inside(graph, id)
   found
 }

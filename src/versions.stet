@@ -44,6 +44,25 @@ pub fn Store.restore(edit self, version: Str) {
 }
 
 pub fn Store.restore_screen(edit self, version: Str, name: Str) {
+  // It changes only the objects in `part_to_restore`, which has no shared one.
+  claim before Snapshot.part_to_restore(_, _, today) {
+    last Tables.today returned found and identical(found, today)
+  }
+
+  claim before Tables.set_edition(_, id, _) {
+    last Snapshot.part_to_restore returned ids and ids.has(id)
+  }
+
+  claim before Collector.set_link(_, from, _, _) {
+    last Snapshot.part_to_restore returned ids and (from == root or ids.has(from))
+  }
+
+  claim before Tables.set_kind(_, id, kind) {
+    kind is :screen and last Snapshot.part_to_restore(_, chosen, _) returned _ and id == chosen
+  }
+
+  claim Tables.set_contents never called
+
   saved = @recorded(version)
   screen = @id_in(saved, name) else fail Refusal.not_in_version(name, version)
   if saved.records[screen].kind is not :screen { fail Refusal.not_a_saved_screen(name, version) }
