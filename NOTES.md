@@ -27,7 +27,7 @@ An object is *in use* if a screen, or an object that a version holds, reaches it
 ## Other rules
 - A name is unique in the store, and is compared byte for byte. It can't be blank or have control
   characters. It's free again once its object has been freed.
-- Versions' names follow the same rules, but are a separate set. One is free again once it's dropped.
+- Versions' names follow the same rules, but are a separate set. `drop` frees one.
 - Names are printed as a shell would need them quoted. `apply` reads them the same way, and skips
   blank lines and `#` comments.
 - One object has at most one link to another, and may link to itself or to a screen. Adding a link
@@ -38,8 +38,8 @@ An object is *in use* if a screen, or an object that a version holds, reaches it
   names its garbage is refused.
 - An object that's added during a collection, or that an edit, a `restore` or a `drop` puts out of
   use during one, lasts until the next one.
-- `save`, `restore` and `drop` work at any point in a collection, and free no object. `apply` doesn't
-  accept them.
+- `save`, `restore` and `drop` work at any point in a collection, and free no object. `apply`
+  doesn't accept them.
 - An object that only a version keeps in use stays in `list`, keeps its name, and can be edited and
   linked as usual.
 - An object's contents are stored once, however many versions hold them, even if they're restored or

@@ -1,8 +1,9 @@
 # designgc
 
 A paged object store for one enormous design file. Its screens, components and styles link to one
-another, often in circles. A mark-and-sweep collector frees what no screen can reach, in small
-durable steps, so you can keep editing while it runs and kill it at any time.
+another, often in circles. A mark-and-sweep collector frees what's no longer in use, in small
+durable steps, so you can keep editing while it runs and kill it at any time. Save the design as a
+named version, and you can get it back later, whole or one screen at a time.
 
 Build it with `stet build -o designgc`, and put it on your PATH.
 
@@ -25,6 +26,11 @@ Build it with `stet build -o designgc`, and put it on your PATH.
     freed 2; collection 1 is finished
     $ designgc db why blue
     blue is kept: screen home -> card -> blue
+    $ designgc db save v1
+    $ designgc db unlink card blue
+    $ designgc db why blue
+    blue is kept: version v1 holds blue
+    $ designgc db restore v1 home
 
 ## Commands
 Each is run as `designgc STORE COMMAND`, where STORE is a folder.
@@ -41,13 +47,25 @@ Each is run as `designgc STORE COMMAND`, where STORE is a folder.
 | `start` | Starts a collection |
 | `step [--work N]` | Does up to N units of its work, 1,000 by default. A unit deals with one link, one object or 1,000 bytes of contents |
 | `collect [--work N]` | Steps to the end of the running collection, or of a new one. Other commands get their turn between steps |
-| `why NAME` | Explains why an object was kept, by a shortest chain of links from a screen if there's one |
+| `why NAME` | Explains why an object was kept, by a shortest chain of links from a screen, or else from a held object, with the oldest version that holds it |
 | `status`, `list`, `show NAME` | Prints the progress and counts, every object, or one object's links |
-| `check` | Reads the whole store, and reports any damage, including marks or a work list that would mislead the collector |
+| `save VERSION` | Records every object that a screen reaches, with its kind, contents and outgoing links. The version *holds* those objects |
+| `versions` | Prints each version and its counts, oldest first |
+| `list`, `show` or `get` with `--in VERSION` | Answers as if the store had only what that version recorded |
+| `restore VERSION` | Gives each object that it holds its recorded kind, contents and outgoing links, and retires any other screen |
+| `restore VERSION SCREEN` | Brings back one screen, and leaves shared objects as they are |
+| `drop VERSION` | Forgets a version |
+| `check` | Reads the whole store and its versions, and reports any damage, including marks or a work list that would mislead the collector |
 
-A collection frees exactly the objects that no screen reached when it started. While it runs, an
-edit of one of those is refused. Link a new object as you add it, or in the same `apply`, since the
-next collection to start would otherwise free it.
+An object is *in use* if a screen or a held object reaches it by today's links. A collection frees
+exactly the objects that weren't in use when it started. While it runs, an edit of one of those is
+refused. Link a new object as you add it, or in the same `apply`, since the next collection to start
+would otherwise free it.
+
+When you restore one screen, today's other screens are *shared*, and so is whatever they reach
+without passing through that screen. The recorded links are followed from it as far as any shared
+object, and each other object on the way gets its recorded contents and outgoing links. The screen
+becomes a screen again if it was retired, and no other kind changes.
 
 The exit code is 1 if a command is refused, which changes nothing, and 2 for a wrong command line.
 It's 3 if a file can't be used or is damaged. The change may then have been saved, but never in part.
@@ -57,7 +75,7 @@ It's 3 if a file can't be used or is damaged. The change may then have been save
   both directions, the marks and the work list. Freed pages are reused, so the file never shrinks.
 - A ledger in the same file has the checksum that each page was last committed with, and the header
   has the ledger's. So a page that's left over from another commit is reported as damage. A store
-  that's put back whole is just an earlier store, and can't be told from one.
+  that's put back whole is just an earlier store.
 - Each edit or step is saved as the file `journal` before any page is overwritten. A journal that's
   left by a crash is part of the store, so copy the whole folder, between commands, to a new place.
 - Commits are numbered, and a journal that's older or newer than `pages` is reported as damage. A
@@ -66,32 +84,51 @@ It's 3 if a file can't be used or is damaged. The change may then have been save
   end for a marked object, and if there's none, that end is garbage. The search is usually short, but
   can cover everything that leads to the object. `apply` does as much marking as it does searching,
   so a large batch can't repeat a long search for each of its edits.
+- Marking starts from one list of the screens and the held objects, so more versions of the same
+  objects don't slow it. `save`, `restore` and `drop` change that list and the links as edits do.
+- A version has each object's kind and links, and names an *edition* of its contents. A `put` writes
+  a new edition beside any that are held, and `restore` only switches between them. `drop` frees
+  those that only its version held. Small ones share pages, so their room goes to their neighbors.
 
 On a million objects with 2.7 million random links, a 99 MB file, an edit or a `why` took a few
 milliseconds, and a whole collection took 73 s in 11 MB of memory. Importing them with one `apply`
 took 41 s and 350 MB, since a transaction is held in memory.
 
+On 200,000 objects with two links each, `save`, `restore` and `drop` took up to 2 s, and a version
+took 6.5 MB. With twenty versions, an edit or a step still took a few milliseconds. `--in` reads the
+whole version, in 60 ms, and `why` of an object that no screen reaches may read each one.
+
 ## What's proved, and what's tested
 **The collector.** These are proved of its own code, for any mix of link edits, new objects and
 steps, when it runs on plain sets in memory. They're about calls that don't panic.
-- An object that a screen reaches is never freed, and the collector takes none of its contents or
-  outgoing links. When a collection ends, everything that was unreachable at its start is gone. The
-  freed counts rise by exactly the number of objects that it removes (src/guarantees.stet).
-- Nothing else is freed: an object that was reachable at the start, or is newer, lasts through that
+- An object in use is never freed, and the collector takes none of its contents or outgoing links.
+  When a collection ends, everything that wasn't in use at its start is gone. The freed counts rise
+  by exactly the number of objects that it removes (src/guarantees.stet).
+- Nothing else is freed: an object that was in use at the start, or is newer, lasts through that
   collection (src/only_garbage.stet).
 - A collection ends if it's given enough steps, whatever is edited meanwhile. The proved bound is
   loose, about the square of the number of objects ever added (src/progress.stet).
 - An edit of a link is refused only if one of its ends is garbage (src/fair_edits.stet). The search,
   the marking and the edit are each proved. They're put together in a short copy of `set_link`, and
   claims on the real one say that it makes those calls.
-- The chain that `why` finds really leads from a screen to the object, and if it finds none, there's
-  none (src/reasons.stet).
+- The chain that `why` finds really leads to the object from a screen, or in its second search from
+  the list that marking starts from. If a search finds none, there's none (src/reasons.stet).
 
 The collector's proofs assume sound marks, counts and a sound work list. A new store has those, and
 each operation keeps them. `check` tests them in a real store, by an audit that's proved to pass
 exactly the sound ones. Copying the tables for that audit is only tested. So are two things that the
-proofs take as given: that `add` and `retire` keep the list of screens that marking starts from, and
-that the collector's state is saved with each change.
+proofs take as given: that the commands keep the list of screens and held objects that marking
+starts from, and that the collector's state is saved with each change.
+
+**Versions.** These are proved of the program as it's built.
+- Restoring one screen changes the contents and outgoing links of only the objects that it has
+  picked, and the kind of only that screen. It never picks a shared object (src/snapshot.stet).
+  Reading today's links for that is only tested, and so is that it brings back all that it should.
+- The search behind `save` and that restore finds exactly what its starting objects lead to.
+- The functions that write and free an edition of contents first read that no version holds it.
+  Keeping those counts is only tested.
+- Only `save` adds a version, and only `drop` removes one. Neither they nor `restore` do any of a
+  step's work, which is what frees objects.
 
 **Steps and commits.** These are proved of the program as it's built.
 - A step does no more units than it's asked for, and no fewer unless the collection ends. A unit
@@ -100,8 +137,8 @@ that the collector's state is saved with each change.
 - A commit saves this store's `journal` durably before it touches `pages`. It then writes each of the
   journal's records in its place, syncs `pages`, and only then removes the journal.
 - A change that succeeds has committed. A refused command never commits, and nor do `get`, `status`,
-  `why`, `list`, `show` and `check`. Only `init` and a commit write to a store, and `init` never
-  writes over a file.
+  `why`, `list`, `show`, `versions` and `check`. Only `init` and a commit write to a store, and
+  `init` never writes over a file.
 - A command takes the lock on `pages` before it looks for a journal, and syncs the name of any that
   it finds before it goes on.
 
@@ -121,14 +158,18 @@ happens to be at the same number.
 - The paged tables give the same answers as those sets, through commits, splits and merges.
 - The commands find the right objects by name, keep contents and print the right answers. Drawn
   mixes of them are compared with a model of the spec, on tables whose pages split and are freed.
+- A version reads and restores as it was saved, whatever is done since, and `why` names the oldest.
+  Unchanged contents are stored once, and a dropped version's room is used again.
 - Once edits stop, a collection takes at most about two units for each object and link, and one for
   each 1,000 bytes that it frees.
 - `why`'s chain is a shortest one, and the search for it ends.
-- Edits and steps are whole and durable through simulated kills, power cuts and disk failures, and
-  through real kills. Commands that run at once take turns.
+- Edits, steps, `save`, `restore` and `drop` are whole and durable through simulated kills, power
+  cuts and disk failures, and steps through real kills. Commands that run at once take turns.
 - The ledger notices any mix of two commits' pages, and a full cache loses no change.
 - A journal beside the pages of another time is reported, or else loses no change.
 - A batch's searches cover the design only a few times in all.
-- Earlier builds refuse a store that this one has written.
+- Earlier builds refuse a store that has had a version. Those from before commits were numbered
+  refuse any that this one has written.
 
-slow/million.sh runs the largest test, on a million objects.
+test/versions.sh keeps twenty versions of 200,000 objects. slow/million.sh runs the largest test, on
+a million objects.

@@ -28,6 +28,11 @@ expect_output 'blue is kept: screen home -> card -> blue' why blue
 expect_output 'component card
   -> blue
   <- home' show card
+expect_output '' save v1
+expect_output '' unlink card blue
+expect_output 'blue is kept: version v1 holds blue' why blue
+expect_output '' restore v1 home
+expect_output 'blue is kept: screen home -> card -> blue' why blue
 
 # Contents come back byte for byte. The larger take more pages than the cache's 4,096, so it fills
 # while they're read, and while the store is checked.
