@@ -1,7 +1,12 @@
 # Notes
 
 ## Open questions
-None.
+1. Should `--in` use the names that a version was saved with? The ticket for `rename` says that
+   commands find and print an object as NEW, but rule 8 says that a version reads exactly as saved.
+   I kept the rule, so `--in` knows only the saved names, and `restore VERSION SCREEN` tries them
+   first.
+2. Should `restore` bring back names too? It doesn't: it's defined to change only kinds, contents and
+   links, and another object may have the old name by then. `list --in` shows what the names were.
 
 ## Rules that must always hold
 An object is *in use* if a screen, or an object that a version holds, reaches it by today's links.
@@ -23,10 +28,17 @@ An object is *in use* if a screen, or an object that a version holds, reaches it
    restored, dropped, collected or killed since.
 9. Restoring one screen never changes the kind, contents or outgoing links of a shared object: one
    that another screen reaches without passing through it, or that is another screen.
+10. A rename changes one object's name, and no kind, contents or link.
+11. No two objects in the store ever have the same name.
+12. A rename never changes which objects a collection frees.
 
 ## Other rules
-- A name is unique in the store, and is compared byte for byte. It can't be blank or have control
-  characters. It's free again once its object has been freed.
+- A name is compared byte for byte. It can't be blank or have control characters. It's free again
+  once its object has been renamed or freed, even if a version has it.
+- Renaming an object to its own name does nothing, but is still refused if it's being freed.
+- Later lines of an `apply` see a new name. A renamed object keeps its place in `list`.
+- `restore VERSION SCREEN` takes the name that the screen was saved with. If the version has no
+  object of that name, it takes today's. `why` always prints today's names.
 - Versions' names follow the same rules, but are a separate set. `drop` frees one.
 - Names are printed as a shell would need them quoted. `apply` reads them the same way, and skips
   blank lines and `#` comments.
@@ -40,8 +52,8 @@ An object is *in use* if a screen, or an object that a version holds, reaches it
   use during one, lasts until the next one.
 - `save`, `restore` and `drop` work at any point in a collection, and free no object. `apply`
   doesn't accept them.
-- An object that only a version keeps in use stays in `list`, keeps its name, and can be edited and
-  linked as usual.
+- An object that only a version keeps in use stays in `list`, keeps its name, and can be edited,
+  renamed and linked as usual.
 - An object's contents are stored once, however many versions hold them, even if they're restored or
   `put` again. `drop` frees the contents that only its version needed.
 - Until the sweep gets to it, garbage still appears in `list` and `show`, perhaps with some links
@@ -56,8 +68,9 @@ An object is *in use* if a screen, or an object that a version holds, reaches it
   to it, and waits for its turn for as long as that takes.
 - The journal gets the system's default permissions, and not those of `pages`. To keep a store
   private, restrict its folder.
-- An earlier build's store is still read, and has no versions. If that build didn't number its
+- An earlier build's store is still read, with any versions. If that build didn't number its
   commits, the store's first change, even a step, also does all that `check` does, and isn't made if
   that finds damage. Such builds refuse any store that this one has made or changed.
-- Every earlier build refuses a store from its first `save` on, even once its versions are dropped.
-  It says that the collector's state can't be read.
+- Builds without versions refuse a store from its first `save` on, and builds without `rename` from
+  the first rename of an object that a version holds, even once the versions are dropped. They say
+  that the collector's state can't be read.
