@@ -13,6 +13,7 @@ fn parse(words: [Str]) -> Edit? {
     ["unlink", from, to] => :unlink(from, to)
     ["move", name, from, to] => :move(name, from, to)
     ["retire", screen] => :retire(screen)
+    ["rename", name, new_name] => :rename(name, new_name)
     else => none
   }
 }

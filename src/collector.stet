@@ -64,7 +64,7 @@ pub fn Collector.follow(self, from: Id, to: Id) {
 
 // Marks the object unless it's garbage. The whole route is marked, so that no later edit searches
 // it again.
-fn Collector.hurry_marking(self, id: Id) {
+pub fn Collector.hurry_marking(self, id: Id) {
   // It follows whatever route the search finds.
   claim if succeeds {
     any Collector.route_from_kept(_, end) returned found {

@@ -24,6 +24,7 @@ type Command =
   | unlink(from: Text, to: Text)  // remove a link
   | move(name: Text, from: Text, to: Text)  // replace FROM's link to NAME with one from TO
   | retire(screen: Text)  // turn a screen into an ordinary component
+  | rename(name: Text, new_name: Text)  // give an object a new name
   | apply  // make the edits on standard input, one on each line, or none of them
   | put(name: Text)  // replace an object's contents with standard input
   | get(name: Text, View)  // print an object's contents
@@ -85,6 +86,7 @@ fn run(folder: Path, command: Command) {
     :unlink(from, to) => apply(folder, :unlink(from, to))
     :move(name, from, to) => apply(folder, :move(name, from, to))
     :retire(screen) => apply(folder, :retire(screen))
+    :rename(name, new_name) => apply(folder, :rename(name, new_name))
     :apply => {
       input = io.read_stdin()
       store.change(folder, (edit design) => batch.apply(edit design, input))

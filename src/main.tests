@@ -1066,3 +1066,76 @@ test "damage to any page of a store with versions is reported" with scenarios {
     write_file("db/pages", good)
   })
 }
+
+test "a renamed object keeps its kind, contents, links and place" with scenarios {
+  with_sample(() => {
+    _ = ok("put card", "rounded")
+    expect ok("rename card 'Price card'") == "" and ok("rename settings Settings") == ""
+    expect ok("list") == all_objects.replace("card", "'Price card'").replace("settings", "Settings")
+    expect ok("show 'Price card'") == "component 'Price card'\n  -> button\n  <- Settings\n"
+    expect ok("get 'Price card'") == "rounded"
+    expect ok("why button") == "button is kept: screen Settings -> 'Price card' -> button\n"
+    expect_refusal("show card", "there's no object named card")
+    _ = ok("add style card")
+  })
+}
+
+test "a rename that's refused, or is to the same name, changes nothing" with scenarios {
+  with_sample(() => {
+    before = pages_file()
+    expect_refusal("rename nothing {each("x", "nothing")}", "there's no object named nothing")
+    for bad in ["''", "' '", "'a\nb'"] {
+      expect_refusal("rename card {bad}", "a name can't be blank, or have control characters")
+    }
+
+    expect_refusal("rename card old-menu", "there's already an object named old-menu")
+    expect_refusal("apply", "line 2: there's no object named card", "rename card x\nrename card y")
+    expect_refusal("apply", "line 1: it isn't an edit", "rename card")
+    expect ok("rename card card") == ""
+    expect pages_file() == before
+  })
+}
+
+test "a rename at any point in a collection leaves it freeing the same objects" with scenarios {
+  with_sample(() => {
+    _ = ok("rename old-item scrap")
+    _ = ok("start")
+
+    // The next unit after these would free scrap.
+    for _ in 0..each(0..=21) { _ = ok("step --work 1") }
+    message = "scrap is being freed: no screen reached it when the collection started"
+    for name in ["keep", "scrap"] { expect_refusal("rename scrap {name}", message) }
+    expect_refusal("rename blue scrap", "there's already an object named scrap")
+    _ = ok("rename blue navy")
+
+    // These two are out of use, but last until the next collection.
+    _ = ok("apply", "unlink button navy\nadd style red\nrename red ruby\nrename navy teal")
+    _ = ok("step")
+    expect ok("status") == status_text("collection 1 is finished", 6, 2, 2)
+    expect ok("list") == live_objects.replace("blue", "teal") + "style ruby\n"
+    _ = ok("rename teal scrap")
+    expect ok("collect") == "freed 2; collection 2 is finished\n"
+  })
+}
+
+test "the ticket's example swaps two names in a batch, and renames during marking" with scenarios {
+  with_store(() => {
+    _ = ok(
+      "apply",
+      "add screen home\nadd component 'Frame 12' home\nlink 'Frame 12' 'Frame 12'\n"
+        + "add style light 'Frame 12'\nadd style dark 'Frame 12'\nadd style scrap\n"
+        + "rename light spare\nrename dark light\nrename spare dark\n"
+        + "rename home home\nrename home Home\n",
+    )
+    expect ok("start") == "collection 1 is marking\n"
+    expect ok("rename 'Frame 12' card") == ""
+    expect_refusal(
+      "rename scrap keep",
+      "scrap is being freed: no screen reached it when the collection started",
+    )
+    expect_refusal("rename card scrap", "there's already an object named scrap")
+    expect ok("collect") == "freed 1; collection 1 is finished\n"
+    expect ok("show card")
+      == "component card\n  -> card\n  -> dark\n  -> light\n  <- Home\n  <- card\n"
+  })
+}

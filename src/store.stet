@@ -20,6 +20,7 @@ pub type Edit =
   | unlink(from: Text, to: Text)
   | move(name: Text, from: Text, to: Text)
   | retire(screen: Text)
+  | rename(name: Text, new_name: Text)
 
 pub type Refusal =
   | bad_name
@@ -113,6 +114,7 @@ pub fn Store.apply(edit self, change: Edit) {
       if @tables.object(id).kind is not :screen { fail Refusal.not_a_screen(name) }
       @set_kind(id, :component)
     }
+    :rename(name, new_name) => @rename(name, new_name)
   }
 }
 
@@ -154,6 +156,19 @@ fn Store.add(edit self, object: Object) -> Id {
   id = with Graph = edit @tables { @collector.add_object(object) }
   if object.kind is :screen { @set_link(root, id, true) }
   id
+}
+
+fn Store.rename(edit self, name: Str, new_name: Str) {
+  id = @id(name)
+
+  // As with a link's ends, marking it spares later edits the search that shows it isn't garbage.
+  with Graph = edit @tables { @collector.hurry_marking(id) }
+  if @is_doomed(id) { fail Refusal.doomed(name) }
+
+  check_name(new_name)
+  if new_name == name { return }
+  if @tables.find(new_name) is not none { fail Refusal.name_taken(new_name) }
+  @tables.set_name(id, new_name)
 }
 
 fn Store.unlink(edit self, from: Str, to: Str) {

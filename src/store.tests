@@ -87,3 +87,20 @@ test "however a batch edits during marking, it only searches the design a few ti
   expect design.collector.total_freed == 0
   design.check()
 }
+
+// Returns how many links the edits search, at the start of marking. Many layers use the style s0.
+fn links_searched(folder: Path, edits: [Edit]) -> Int {
+  tables.create(folder)
+  var design = open(folder)
+  layers = List.filled_by(300, at => "add component layer{at} page\nlink layer{at} s0")
+  batch.apply(edit design, "add screen home\nadd component page home\nadd style s0")
+  batch.apply(edit design, layers.join("\n"))
+  design.start()
+  for change in edits { design.apply(change) }
+  design.tables.backlinks_read
+}
+
+test "ten renames of a shared style search no more than one link to it does" {
+  renames = List.filled_by(10, at => Edit.rename("s{at}", "s{at + 1}"))
+  expect links_searched("renamed", renames) <= links_searched("linked", [:link("s0", "s0")])
+}

@@ -173,6 +173,13 @@ pub fn Tables.set_kind(edit self, id: Id, kind: Kind) {
   @write_object(id, Object { ..@object(id), kind })
 }
 
+pub fn Tables.set_name(edit self, id: Id, name: Str) {
+  object = @object(id)
+  @remove_key(:names, (name_hash(object.name), id))
+  @write_object(id, Object { ..object, name })
+  @add_key(:names, (name_hash(name), id))
+}
+
 pub fn Tables.find(edit self, name: Str) -> Id? {
   for id in @row(:names, name_hash(name)) {
     if @object(id).name == name { return id }

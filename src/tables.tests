@@ -172,6 +172,17 @@ test "names with the same hash are told apart" {
   expect tables.find(first) is none and tables.find(second) == 2
 }
 
+test "a new name may be longer, shorter or have the same hash" {
+  names: List<Text> = ["vrsvxkqp", "edknxurb", "é".repeat(2000), "x"]
+  (name, new_name) = (names[each(0..4)], names[each(0..4)])
+  var tables = new_tables()
+  with Graph = edit tables { Graph.add_object(3, Object { kind: :style, name }) }
+  tables.set_name(3, new_name)
+  expect tables.object(3) == Object { kind: :style, name: new_name }
+  for other in names { expect (tables.find(other) == 3) == (other == new_name) }
+  tables.check()
+}
+
 table Mistake | what: Str {
   lost_page   | "a page is lost, or used twice"
   lost_name   | "the index of names is wrong"
