@@ -1139,3 +1139,85 @@ test "the ticket's example swaps two names in a batch, and renames during markin
       == "component card\n  -> card\n  -> dark\n  -> light\n  <- Home\n  <- card\n"
   })
 }
+
+test "a version reads with the names that it was saved with" with scenarios {
+  with_sample(() => {
+    _ = ok("put card", "rounded")
+    _ = ok("save v1")
+    _ = ok("apply", "rename card x\nrename button card\nrename x button\nrename blue navy")
+    _ = ok("add style blue home")
+    _ = ok("save v2")
+    _ = ok("rename navy teal")
+
+    expect ok("list --in v1") == live_objects
+    expect ok("show button --in v1") == "component button\n  -> blue\n  <- card\n"
+    expect ok("show card --in v2") == "component card\n  -> navy\n  <- button\n"
+    expect ["card --in v1", "button --in v2", "button"].all(args => ok("get {args}") == "rounded")
+    (command, name) = (each("show", "get"), each("navy", "teal", "x"))
+    expect_refusal("{command} {name} --in v1", "version v1 has no object named {name}")
+  })
+}
+
+test "a restore leaves today's names, and why prints them" with scenarios {
+  with_sample(() => {
+    _ = ok("save v1")
+    _ = ok("apply", "rename settings options\nretire options\nrename card tile\nadd style card")
+    _ = ok("unlink tile button")
+    expect ok("why tile") == "tile is kept: version v1 holds tile\n"
+    _ = ok(each("restore v1", "restore v1 settings", "restore v1 options"))
+    expect ok("why button") == "button is kept: screen options -> tile -> button\n"
+    expect ok("show card") == "style card\n" and ok("list --in v1") == live_objects
+  })
+}
+
+test "a screen is restored by its saved name, even if another has that today" with scenarios {
+  with_sample(() => {
+    _ = ok("save v1")
+    _ = ok("apply", "retire home\nretire settings\nrename settings options\nrename home settings")
+    _ = ok("restore v1 settings")
+    expect ok("list").starts_with("component settings\nscreen options\n")
+  })
+}
+
+test "a dropped version's names go with it, and the others keep theirs" with scenarios {
+  with_store(() => {
+    _ = ok("add screen n1")
+    for number in 1..=3 {
+      _ = ok("save v{number}")
+      _ = ok("rename n{number} n{number + 1}")
+    }
+
+    dropped = each(1..=3)
+    _ = ok("drop v{dropped}")
+    _ = ok("save v{dropped}")
+    _ = ok("rename n4 n5")
+    for number in 1..=3 {
+      expect ok("list --in v{number}") == "screen n{if number == dropped { 4 } else { number }}\n"
+    }
+  })
+}
+
+// The sample, saved as v1 and then four units into a collection, by the last build without
+// `rename`.
+const store_before_renames: [u8] = embed "golden/before-renames.pages"
+
+// That build skips its own name for the format, as the one before it did.
+fn would_build_before_renames_open() -> Bool {
+  :node(node) = stored_page(7) else panic("a table's root is a node")
+  state = node.value(0).strip_prefix("designgc 3") else node.value(0)
+  state.is_empty() or bytes.try_decode<Collector>(state) is not none
+}
+
+test "an earlier build's version keeps its names, and that build then refuses the store"
+    with scenarios {
+  with_store(() => {
+    write_file("db/pages", store_before_renames)
+    _ = ok("apply", "add style red home\nrename red ruby")
+    expect would_build_before_renames_open()
+    _ = ok("rename card tile")
+    expect not would_build_before_renames_open() and not would_unversioned_build_open()
+    expect ok("list --in v1") == live_objects
+    expect ok("get card --in v1") == "rounded" and ok("get tile") == "rounded"
+    expect ok("collect") == "freed 2; collection 1 is finished\n"
+  })
+}

@@ -1,5 +1,5 @@
 // The store's tables. Each is a B+ tree whose keys are pairs of numbers.
-part editions, version_tables
+part editions, former_names, version_tables
 
 import bytes { Bytes }
 import crc
@@ -12,20 +12,21 @@ import ./plain_graph { PlainGraph }
 import ./snapshot { Edition, Record, Snapshot }
 import ./tree
 
-// The tables with no fixed root are made with a store's first version. The state's table then has
-// the key (the table's position here, its root), so these rows have to keep their order.
-table Table | fixed_root: Number? {
-  objects   | 1     // (id, piece) has a piece of the object's kind and name
-  names     | 2     // (the name's hash, id)
-  links     | 3     // (from, to)
-  backlinks | 4     // (to, from)
-  marks     | 5     // (id / marks_per_entry, 0) has a bit for each of those ids
-  work      | 6     // (id, next target)
-  state     | 7     // (0, piece) has a piece of the format's name and the collector's state
-  contents  | 8     // (id, piece) has a piece of an edition of the object's contents
-  versions  | none  // (0, piece) has a piece of the catalog, and (number, piece) of a snapshot
-  holds     | none  // (id, edition) has the number of versions that hold that edition
-  editions  | none  // (id, edition) is today's edition, unless that's 0
+// The tables with no fixed root are made when they're first needed. The state's table then has the
+// key (the table's position here, its root), so these rows have to keep their order.
+table Table    | fixed_root: Number? {
+  objects      | 1     // (id, piece) has a piece of the object's kind and name
+  names        | 2     // (the name's hash, id)
+  links        | 3     // (from, to)
+  backlinks    | 4     // (to, from)
+  marks        | 5     // (id / marks_per_entry, 0) has a bit for each of those ids
+  work         | 6     // (id, next target)
+  state        | 7     // (0, piece) has a piece of the format's name and the collector's state
+  contents     | 8     // (id, piece) has a piece of an edition of the object's contents
+  versions     | none  // (0, piece) has a piece of the catalog, and (number, piece) of a snapshot
+  holds        | none  // (id, edition) has the number of versions that hold that edition
+  editions     | none  // (id, edition) is today's edition, unless that's 0
+  former_names | none  // (id, piece) has a piece of the names that versions have for the object
 }
 
 const marks_per_entry = 512
@@ -37,6 +38,9 @@ const format = "designgc 2"
 // A store gets this instead with its first version. The builds that know only the name above would
 // free what a version holds.
 const format_with_versions = "designgc 3"
+
+// And it gets this with its first former name, which earlier builds would leave out of a version.
+const format_with_former_names = "designgc 4"
 
 pub type Tables {
   pager: Pager,
@@ -64,13 +68,23 @@ fn Tables.root_of(edit self, table: Table) -> Number? fails Damaged | io.Error {
   table.fixed_root else @first_in_row(:state, Int(table), 0)
 }
 
+fn Tables.make_tables(edit self, new_tables: [Table]) {
+  state = @state()
+  for table in new_tables {
+    @add_key(:state, (Int(table), @pager.allocate(table.new_root())))
+  }
+
+  // This gives it the new format's name.
+  @set_state(state)
+}
+
 fn Tables.get(edit self, table: Table, key: Key) -> List<u8>? {
   top = try @root_of(table)
   tree.get(edit @pager, top, key)
 }
 
 fn Tables.put(edit self, table: Table, key: Key, value: [u8]) {
-  top = @root_of(table) else panic("the first version makes its tables before they're written to")
+  top = @root_of(table) else panic("a table is made before it's written to")
   tree.put(edit @pager, top, key, value)
 }
 
@@ -131,7 +145,8 @@ fn Tables.read_pieces(edit self, table: Table, row: Size, run: Size = 0) -> List
 }
 
 fn Tables.format(edit self) -> Text {
-  if @root_of(:versions) is none { format } else { format_with_versions }
+  if @root_of(:versions) is none { return format }
+  if @root_of(:former_names) is none { format_with_versions } else { format_with_former_names }
 }
 
 // The bytes are empty in a new store.
@@ -175,6 +190,7 @@ pub fn Tables.set_kind(edit self, id: Id, kind: Kind) {
 
 pub fn Tables.set_name(edit self, id: Id, name: Str) {
   object = @object(id)
+  if @is_held(id) { @keep_name(id, object.name) }
   @remove_key(:names, (name_hash(object.name), id))
   @write_object(id, Object { ..object, name })
   @add_key(:names, (name_hash(name), id))
@@ -193,9 +209,11 @@ fn Tables.keys(edit self, table: Table) -> List<Key> {
   tree.keys(edit @pager, top)
 }
 
-pub fn Tables.ids(edit self) -> List<Id> {
-  @keys(:objects).filter(key => key.1 == 0).map(key => key.0)
+fn Tables.rows_of_pieces(edit self, table: Table) -> List<Size> {
+  @keys(table).filter(key => key.1 == 0).map(key => key.0)
 }
+
+pub fn Tables.ids(edit self) -> List<Id> { @rows_of_pieces(:objects) }
 
 pub fn Tables.targets(edit self, id: Id) -> List<Id> { @row(:links, id) }
 pub fn Tables.sources(edit self, id: Id) -> List<Id> { @row(:backlinks, id) }
@@ -362,4 +380,5 @@ pub fn Tables.check(edit self) {
 
   @check_versions(stored)
   @check_editions(stored)
+  @check_former_names()
 }

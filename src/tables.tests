@@ -231,6 +231,9 @@ table VersionMistake | what: Str {
   unprotected        | "the list of screens and held objects is wrong"
   two_editions       | "the list of today's contents is wrong"
   stray_edition      | "some contents are neither today's nor a version's"
+  torn_names         | "object 1's former names can't be read"
+  name_of_no_version | "a former name belongs to no version"
+  name_of_no_object  | "a former name belongs to no version"
 }
 
 test "check finds versions that disagree with the rest" {
@@ -243,6 +246,7 @@ test "check finds versions that disagree with the rest" {
 
   tables.add_version("v1", tables.today())
   tables.set_contents(1, "x")
+  tables.set_name(1, "start")
   tables.check()
   mistake = each(VersionMistake.all)
   match mistake {
@@ -261,6 +265,10 @@ test "check finds versions that disagree with the rest" {
     :unprotected => with Graph = edit tables { Graph.remove_link(root, 2) }
     :two_editions => tables.add_key(:editions, (1, 2))
     :stray_edition => tables.write_pieces(:contents, 2, "x", 1)
+    :torn_names => tables.write_pieces(:former_names, 1, "x")
+    :name_of_no_version =>
+      tables.set_former_names(1, FormerNames { by_version: Map.of_pairs([(2, "home")]) })
+    :name_of_no_object => tables.keep_name(3, "gone")
   }
 
   expect tables.check() fails Damaged { what: mistake.what }

@@ -1,5 +1,5 @@
 // The versions' tables. A version is a snapshot that's written once and never changed. It has no
-// names, since an object keeps its name until it's freed, and a held one isn't.
+// names: they're today's, apart from those in former_names.stet.
 part of tables
 
 // `number` is the row of its snapshot.
@@ -42,19 +42,9 @@ pub fn Tables.today(edit self) -> Snapshot {
   today
 }
 
-fn Tables.make_version_tables(edit self) {
-  state = @state()
-  for table in Table.all.filter(table => table.fixed_root is none) {
-    @add_key(:state, (Int(table), @pager.allocate(table.new_root())))
-  }
-
-  // This gives it the new format's name.
-  @set_state(state)
-}
-
 pub fn Tables.add_version(edit self, name: Str, saved: Snapshot) {
   earlier = @versions()
-  if @root_of(:versions) is none { @make_version_tables() }
+  if @root_of(:versions) is none { @make_tables([:versions, :holds, :editions]) }
   number = (earlier.last()?.number else catalog_row) + 1
   version = Version { number, name, screens: saved.screens().size, objects: saved.records.size }
   @set_versions(earlier + [version])
@@ -68,6 +58,7 @@ pub fn Tables.remove_version(edit self, version: Version) -> List<Id> {
   @set_versions(@versions().filter(other => other != version))
   @clear_row(:versions, version.number)
   for id, record in saved.records { @let_go(id, record.edition) }
+  @forget_names(version)
   saved.records.keys()
 }
 

@@ -9,10 +9,32 @@ fn Store.version(edit self, name: Str) -> Version {
   @versions().first_where(version => version.name == name) else fail Refusal.no_version(name)
 }
 
-fn Store.recorded(edit self, version: Str) -> Snapshot { @tables.recorded(@version(version)) }
+// A version's snapshot, with its names for the objects that have been renamed since.
+data Named { snapshot: Snapshot, former_names: Map<Id, Text> }
 
-// Returns the id of the object with this name, if the snapshot has it.
-fn Store.id_in(edit self, saved: Snapshot, name: Str) -> Id? {
+fn Store.named(edit self, name: Str) -> Named {
+  version = @version(name)
+  snapshot = @tables.recorded(version)
+  former_names = @tables.names_in(version, snapshot)
+  Named { snapshot, former_names }
+}
+
+fn Store.name_in(edit self, saved: Named, id: Id) -> Text {
+  saved.former_names.get(id) else @name(id)
+}
+
+// Returns the id of the object that was saved with this name.
+fn Store.id_in(edit self, saved: Named, name: Str) -> Id? {
+  for id, former in saved.former_names {
+    if former == name { return id }
+  }
+
+  id = try @held_id(saved.snapshot, name)
+  if saved.former_names.has(id) { none } else { id }
+}
+
+// Returns the id of the object that has this name today, if the snapshot has it.
+fn Store.held_id(edit self, saved: Snapshot, name: Str) -> Id? {
   id = try @tables.find(name)
   if saved.records.has(id) { id } else { none }
 }
@@ -30,7 +52,7 @@ pub fn Store.save(edit self, name: Str) {
 }
 
 pub fn Store.restore(edit self, version: Str) {
-  saved = @recorded(version)
+  saved = @tables.recorded(@version(version))
   for id, record in saved.records {
     @restore_object(id, record)
     if @tables.object(id).kind != record.kind { @set_kind(id, record.kind) }
@@ -63,8 +85,10 @@ pub fn Store.restore_screen(edit self, version: Str, name: Str) {
 
   claim Tables.set_contents never called
 
-  saved = @recorded(version)
-  screen = @id_in(saved, name) else fail Refusal.not_in_version(name, version)
+  named = @named(version)
+  saved = named.snapshot
+  screen =
+    @id_in(named, name) else @held_id(saved, name) else fail Refusal.not_in_version(name, version)
   if saved.records[screen].kind is not :screen { fail Refusal.not_a_saved_screen(name, version) }
   for id in saved.part_to_restore(screen, @tables.today()) {
     @restore_object(id, saved.records[id])
@@ -88,23 +112,28 @@ pub fn Store.drop(edit self, name: Str) {
 }
 
 fn Store.recorded_objects(edit self, version: Str) -> List<Object> {
-  @recorded(version).records.map((id, record) => Object { kind: record.kind, name: @name(id) })
+  saved = @named(version)
+  saved.snapshot.records.map((id, record) => Object {
+    kind: record.kind,
+    name: @name_in(saved, id),
+  })
 }
 
 fn Store.recorded_details(edit self, name: Str, version: Str) -> Details {
-  saved = @recorded(version)
+  saved = @named(version)
   id = @id_in(saved, name) else fail Refusal.not_in_version(name, version)
+  record = saved.snapshot.records[id]
   Details {
-    object: Object { kind: saved.records[id].kind, name },
-    targets: saved.records[id].targets.map(target => @name(target)),
-    sources: saved.sources(id).map(source => @name(source)),
+    object: Object { kind: record.kind, name },
+    targets: record.targets.map(target => @name_in(saved, target)),
+    sources: saved.snapshot.sources(id).map(source => @name_in(saved, source)),
   }
 }
 
 fn Store.recorded_contents(edit self, name: Str, version: Str) -> List<u8> {
-  saved = @recorded(version)
+  saved = @named(version)
   id = @id_in(saved, name) else fail Refusal.not_in_version(name, version)
-  @tables.contents(id, saved.records[id].edition)
+  @tables.contents(id, saved.snapshot.records[id].edition)
 }
 
 fn Store.oldest_holder(edit self, id: Id) -> Version {
