@@ -8,6 +8,8 @@ pub data Design {
   items: Map<Text, Item> = Map(),                // in the order that they were added
   garbage: Set<Text> = Set(),                    // what the running collection has yet to free
   versions: Map<Text, Map<Text, Item>> = Map(),  // whole copies, oldest first
+  // The same objects in the same order, but with today's names.
+  to_restore: Map<Text, Map<Text, Item>> = Map(),
   is_collecting: Bool = false,
   collections: Int = 0,
   freed: Int = 0,
@@ -36,17 +38,35 @@ pub fn Design.apply(edit self, words: [Text]) -> Bool {
       @items[to].targets.add(name)
     }
     ["retire", name] if @items.get(name)?.kind == "screen" => @items[name].kind = "component"
+    ["rename", name, new_name]
+        if @may_use(name) and (new_name == name or not @items.has(new_name)) => {
+      @items = renamed(@items, name, new_name)
+      for version in @versions.keys() {
+        @to_restore[version] = renamed(@to_restore[version], name, new_name)
+      }
+    }
     else => return false
   }
 
   true
 }
 
+fn renamed(items: Map<Text, Item>, name: Str, new_name: Str) -> Map<Text, Item> {
+  var changed = Map<Text, Item>()
+  for other, item in items {
+    targets =
+      Set.of(item.targets.map(target => Text(if target == name { new_name } else { target[..] })))
+    changed[if other == name { new_name } else { other[..] }] = Item { ..item, targets }
+  }
+
+  changed
+}
+
 pub fn Design.screens(self) -> List<Text> {
   @items.keys().filter(name => @items[name].kind == "screen")
 }
 
-pub fn Design.held(self) -> List<Text> { @versions.values().flat_map(items => items.keys()) }
+pub fn Design.held(self) -> List<Text> { @to_restore.values().flat_map(items => items.keys()) }
 
 // Each object that the starts reach, with the fewest links that it takes.
 pub fn Design.distances(self, starts: [Text]) -> Map<Text, Int> {
@@ -72,15 +92,23 @@ pub fn Design.use_version(edit self, words: [Text]) -> Bool {
     ["save", version] if not @versions.has(version) => {
       reached = @distances(@screens())
       @versions[version] = @items.filter((name, _) => reached.has(name))
+      @to_restore[version] = @versions[version]
     }
-    ["drop", version] if @versions.has(version) => @versions.retain((name, _) => name != version)
+    ["drop", version] if @versions.has(version) => {
+      @versions.retain((name, _) => name != version)
+      @to_restore.retain((name, _) => name != version)
+    }
     ["restore", version] if @versions.has(version) => {
       for name in @screens() { @items[name].kind = "component" }
-      for name, item in @versions[version] { @items[name] = item }
+      for name, item in @to_restore[version] { @items[name] = item }
     }
-    ["restore", version, screen]
-      if @in_version(version) is some(saved) and saved.screens().has(screen) =>
-        @restore_screen(saved, screen)
+    ["restore", version, name] if @versions.has(version) => {
+      saved = Design { items: @to_restore[version] }
+      at = @versions[version].keys().find(name)
+      screen = at.map(position => Text(saved.items.key_at(position))) else Text(name)
+      if not saved.screens().has(screen) { return false }
+      @restore_screen(saved, screen)
+    }
     else => return false
   }
 

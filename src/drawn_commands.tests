@@ -36,6 +36,12 @@ fn Session.any_name(edit self) -> Text {
   @model.items.key_at(@rng.below(@model.items.size))
 }
 
+// If it can, it picks one that an object used to have.
+fn Session.unused_name(edit self) -> Text {
+  names = List.filled_by(@names_made, at => name_of(at + 1))
+  @rng.choice(names.filter(name => not @model.items.has(name))) else @new_name()
+}
+
 fn Session.any_link(edit self) -> (Text, Text) {
   from = @any_name()
   targets = @model.items.get(from).map(item => item.targets.keys()) else []
@@ -45,7 +51,7 @@ fn Session.any_link(edit self) -> (Text, Text) {
 fn Session.any_edit(edit self) -> List<Text> {
   kind = ["screen", "component", "style"][@rng.below(3)]
   (from, to) = @any_link()
-  match @rng.below(10) {
+  match @rng.below(13) {
     0 => ["add", kind, if @rng.below(2) == 0 { @new_name() } else { @any_name() }]
     1 => {
       name = @new_name()
@@ -54,6 +60,11 @@ fn Session.any_edit(edit self) -> List<Text> {
     2 | 3 => ["link", from, @any_name()]
     4 | 5 => ["unlink", from, to]
     6 => ["retire", @rng.choice(@model.screens()) else from]
+    7 => ["rename", from, @new_name()]
+    8 => ["rename", from, if @rng.below(4) == 0 { from } else { @any_name() }]
+
+    // This name may be one that a version has for another object.
+    9 => ["rename", from, @unused_name()]
     else => ["move", to, from, @any_name()]
   }
 }
@@ -151,7 +162,7 @@ fn Session.expect_holder(self, name: Str, reason: Str, distance: Int) {
   (version, rest) = reason.trim_prefix("{name} is kept: version ").cut_text(" holds ")
   chain = (rest else panic("{reason}")).split_text(" -> ").list()
   @expect_chain(chain, name, distance)
-  expect @model.versions.keys().first_where(other => @model.versions[other].has(chain[0]))
+  expect @model.versions.keys().first_where(other => @model.to_restore[other].has(chain[0]))
     == version
 }
 
@@ -207,20 +218,30 @@ pub fn Session.use_version(edit self, words: [Text]) {
   expect output_of("check") == "ok\n"
 }
 
+fn Session.swap(edit self, first: Str, second: Str) -> List<List<Text>> {
+  spare = @new_name()
+  [["rename", first, spare], ["rename", second, first], ["rename", spare, second]]
+}
+
 // Like `act`, but half of the commands are about versions.
 pub fn Session.act_with_versions(edit self, most_work: Int) {
   version = "v{@rng.below(4)}"
   saved = @model.in_version(version) else Design {}
   name = @rng.choice(saved.items.keys()) else @any_name()
-  match @rng.below(24) {
+  match @rng.below(26) {
     0..=2 => @use_version(["save", version])
     3 => @use_version(["drop", version])
     4 => @use_version(["restore", version])
-    5 | 6 => @use_version(["restore", version, @rng.choice(saved.screens() + [name]) else name])
+    5 | 6 => @use_version([
+      "restore",
+      version,
+      @rng.choice(saved.screens() + [name, @any_name()]) else name,
+    ])
     7 => @inspect_version(version, @any_name())
     8 => @inspect(name)
     9 | 10 => @put(name)
     11 => if saved.items.get(name) is some(item) { @put_contents(name, item.contents) }
+    12 | 13 => @apply(@swap(name, @any_name()))
     else => @act(most_work)
   }
 }
@@ -229,5 +250,11 @@ pub fn Session.inspect_all(self) {
   for name in @model.items.keys() {
     @inspect(name)
     for version in @model.versions.keys() { @inspect_version(version, name) }
+  }
+
+  for version, items in @model.versions {
+    for name in items.keys().filter(name => not @model.items.has(name)) {
+      @inspect_version(version, name)
+    }
   }
 }
