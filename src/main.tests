@@ -534,6 +534,7 @@ table Interrupted | command: Str            | head_start: Int {
   add             | "add style red button"  | 2
   move            | "move button card home" | 2
   retire          | "retire settings"       | 2
+  rename          | "rename blue navy"      | 2
   put             | "put card"              | 2
   marking         | "step --work 4"         | 2
   sweeping        | "step --work 100"       | 13
@@ -1014,6 +1015,7 @@ table VersionChange | command: Str {
   restore_screen    | "restore v1 settings"
   drop              | "drop v1"
   put               | "put card"
+  rename            | "rename button knob"
   step              | "step --work 100"
 }
 
@@ -1219,5 +1221,22 @@ test "an earlier build's version keeps its names, and that build then refuses th
     expect ok("list --in v1") == live_objects
     expect ok("get card --in v1") == "rounded" and ok("get tile") == "rounded"
     expect ok("collect") == "freed 2; collection 1 is finished\n"
+  })
+}
+
+test "whatever fails, a version's former names are dropped with it or not at all" with scenarios {
+  set_time_limit(120s)
+  with_edited_version(() => {
+    _ = ok("rename blue navy")
+    scenarios.check_all_or_nothing("db drop v1", reads: reads + version_reads)
+  })
+}
+
+test "of two commands at once that want the same name, only one gets it" with scenarios {
+  set_time_limit(120s)
+  with_sample(() => {
+    other = each("rename blue knob", "add style knob home", "rename button dial")
+    scenarios.check_concurrent("db rename button knob", "db {other}", reads: reads)
+    expect ok("list").count(" knob\n") <= 1
   })
 }

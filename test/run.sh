@@ -33,6 +33,10 @@ expect_output '' unlink card blue
 expect_output 'blue is kept: version v1 holds blue' why blue
 expect_output '' restore v1 home
 expect_output 'blue is kept: screen home -> card -> blue' why blue
+expect_output '' rename blue navy
+expect_output 'navy is kept: screen home -> card -> navy' why navy
+expect_output 'style blue
+  <- card' show blue --in v1
 
 # Contents come back byte for byte. The larger take more pages than the cache's 4,096, so it fills
 # while they're read, and while the store is checked.
