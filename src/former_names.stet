@@ -9,7 +9,21 @@ data FormerNames { by_version: Map<Size, Text> = Map() }
 FormerNames is Bytes { is_saved = true }
 
 fn FormerNames.keep(edit self, versions: [Version], name: Str) {
-  for version in versions { _ = @by_version.get_or_insert(version.number, name) }
+  // Each version is left with the name that it had: a former one, or else the one that's replaced.
+  claim every version in versions {
+    @by_version.get(version.number) == ((old @by_version).get(version.number) else name)
+  }
+
+  for done, version in versions {
+    invariant every number: Size {
+      @by_version.get(number) == (old @by_version).get(number)
+        or (not (old @by_version).has(number) and @by_version.get(number) == name)
+    }
+
+    invariant every earlier in versions[..done] { @by_version.has(earlier.number) }
+
+    _ = @by_version.get_or_insert(version.number, name)
+  }
 }
 
 fn Tables.former_names(edit self, id: Id) -> FormerNames {

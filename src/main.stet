@@ -14,6 +14,9 @@ import ./tables
 // Only `init` and a commit write to a store.
 claim never uses files except [files.read, pager.create, pager.open, pager.Pager.commit]
 
+// Only `rename` changes an object's name.
+claim never uses tables.Tables.set_name except [store.Store.rename]
+
 // Keeps a design's screens, components and styles, and frees those that are no longer in use.
 data Options { store: cli.File, command: Command }
 
@@ -24,7 +27,7 @@ type Command =
   | unlink(from: Text, to: Text)  // remove a link
   | move(name: Text, from: Text, to: Text)  // replace FROM's link to NAME with one from TO
   | retire(screen: Text)  // turn a screen into an ordinary component
-  | rename(name: Text, new_name: Text)  // give an object a new name
+  | rename(old: Text, new: Text)  // give an object a new name
   | apply  // make the edits on standard input, one on each line, or none of them
   | put(name: Text)  // replace an object's contents with standard input
   | get(name: Text, View)  // print an object's contents

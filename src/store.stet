@@ -150,6 +150,8 @@ fn check_name(name: Str) {
 }
 
 fn Store.add(edit self, object: Object) -> Id {
+  claim before Collector.add_object(_, added) { last Tables.find(_, added.name) returned none }
+
   name = object.name
   check_name(name)
   if @tables.find(name) is not none { fail Refusal.name_taken(name) }
@@ -159,6 +161,20 @@ fn Store.add(edit self, object: Object) -> Id {
 }
 
 fn Store.rename(edit self, name: Str, new_name: Str) {
+  // It names only the object that was asked for, and only once it has found the new name free.
+  claim before Tables.set_name(_, id, given) {
+    given == new_name
+      and Tables.find(_, name) returned some(id)
+      and last Tables.find(_, new_name) returned none
+  }
+
+  claim if succeeds and new_name != name { Tables.set_name returned _ }
+
+  // All else that it writes is marking, which fair_edits.stet proves to free the same objects.
+  claim never uses Tables.put except [Tables.set_name, Collector.hurry_marking]
+  claim never uses Tables.remove_key except [Tables.set_name, Collector.hurry_marking]
+  claim @collector == old @collector
+
   id = @id(name)
 
   // As with a link's ends, marking it spares later edits the search that shows it isn't garbage.

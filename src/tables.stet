@@ -188,7 +188,26 @@ pub fn Tables.set_kind(edit self, id: Id, kind: Kind) {
   @write_object(id, Object { ..@object(id), kind })
 }
 
+// The entry has to do with this object's name, or else it's the state, which has the format.
+spec fn is_about_name(table: Table, key: Key, id: Id) -> Bool {
+  match table {
+    :objects | :former_names => key.0 == id
+    :names => key.1 == id
+    :state => true
+    else => false
+  }
+}
+
 pub fn Tables.set_name(edit self, id: Id, name: Str) {
+  // It writes no contents, links, marks or snapshots.
+  claim before Tables.put(_, table, key, _) { is_about_name(table, key, id) }
+  claim before Tables.remove_key(_, table, key) { is_about_name(table, key, id) }
+
+  // The object keeps its kind.
+  claim before Tables.write_object(_, _, written) {
+    written.name == name and last Tables.object(_, id) returned found and written.kind == found.kind
+  }
+
   object = @object(id)
   if @is_held(id) { @keep_name(id, object.name) }
   @remove_key(:names, (name_hash(object.name), id))
