@@ -14,13 +14,11 @@ fn FormerNames.keep(edit self, versions: [Version], name: Str) {
     @by_version.get(version.number) == ((old @by_version).get(version.number) else name)
   }
 
-  for done, version in versions {
+  for version in versions {
     invariant every number: Size {
       @by_version.get(number) == (old @by_version).get(number)
         or (not (old @by_version).has(number) and @by_version.get(number) == name)
     }
-
-    invariant every earlier in versions[..done] { @by_version.has(earlier.number) }
 
     _ = @by_version.get_or_insert(version.number, name)
   }
