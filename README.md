@@ -31,6 +31,7 @@ Build it with `stet build -o designgc`, and put it on your PATH.
     $ designgc db why blue
     blue is kept: version v1 holds blue
     $ designgc db restore v1 home
+    $ designgc db rename blue navy
 
 ## Commands
 Each is run as `designgc STORE COMMAND`, where STORE is a folder.
@@ -42,6 +43,7 @@ Each is run as `designgc STORE COMMAND`, where STORE is a folder.
 | `link FROM TO`, `unlink FROM TO` | Adds or removes a link |
 | `move NAME FROM TO` | Replaces FROM's link to NAME with one from TO |
 | `retire SCREEN` | Turns a screen into an ordinary component |
+| `rename OLD NEW` | Gives an object a name that no other has. It keeps its kind, contents and links |
 | `apply` | Makes the edits on standard input, one on each line, or none of them |
 | `put NAME`, `get NAME` | Replaces an object's contents with standard input, or prints them |
 | `start` | Starts a collection |
@@ -51,7 +53,7 @@ Each is run as `designgc STORE COMMAND`, where STORE is a folder.
 | `status`, `list`, `show NAME` | Prints the progress and counts, every object, or one object's links |
 | `save VERSION` | Records every object that a screen reaches, with its kind, contents and outgoing links. The version *holds* those objects |
 | `versions` | Prints each version and its counts, oldest first |
-| `list`, `show` or `get` with `--in VERSION` | Answers as if the store had only what that version recorded |
+| `list`, `show` or `get` with `--in VERSION` | Answers as if the store had only what that version recorded, with the names of that time |
 | `restore VERSION` | Gives each object that it holds its recorded kind, contents and outgoing links, and retires any other screen |
 | `restore VERSION SCREEN` | Brings back one screen, and leaves shared objects as they are |
 | `drop VERSION` | Forgets a version |
@@ -66,6 +68,9 @@ When you restore one screen, today's other screens are *shared*, and so is whate
 without passing through that screen. The recorded links are followed from it as far as any shared
 object, and each other object on the way gets its recorded contents and outgoing links. The screen
 becomes a screen again if it was retired, and no other kind changes.
+
+A rename doesn't change a version, so `--in` still uses the names that it was saved with. `restore`
+changes no name.
 
 The exit code is 1 if a command is refused, which changes nothing, and 2 for a wrong command line.
 It's 3 if a file can't be used or is damaged. The change may then have been saved, but never in part.
@@ -89,6 +94,9 @@ It's 3 if a file can't be used or is damaged. The change may then have been save
 - A version has each object's kind and links, and names an *edition* of its contents. A `put` writes
   a new edition beside any that are held, and `restore` only switches between them. `drop` frees
   those that only its version held. Small ones share pages, so their room goes to their neighbors.
+- Links and versions refer to objects by number, so a rename rewrites none of them. If the object is
+  held, its former name is kept for each version until that's dropped. During marking, a rename
+  marks its object as a link would.
 
 On a million objects with 2.7 million random links, a 99 MB file, an edit or a `why` took a few
 milliseconds, and a whole collection took 73 s in 11 MB of memory. Importing them with one `apply`
@@ -97,6 +105,9 @@ took 41 s and 350 MB, since a transaction is held in memory.
 On 200,000 objects with two links each, `save`, `restore` and `drop` took up to 2 s, and a version
 took 6.5 MB. With twenty versions, an edit or a step still took a few milliseconds. `--in` reads the
 whole version, in 60 ms, and `why` of an object that no screen reaches may read each one.
+
+With twenty versions, renaming a style that 200,000 layers use took 4 ms, as a link to it did.
+Renaming every layer in one `apply` took 3 s and 73 MB of the file, and `--in` then took 0.3 s.
 
 ## What's proved, and what's tested
 **The collector.** These are proved of its own code, for any mix of link edits, new objects and
@@ -130,6 +141,16 @@ starts from, and that the collector's state is saved with each change.
 - Only `save` adds a version, and only `drop` removes one. Neither they nor `restore` do any of a
   step's work, which is what frees objects.
 
+**Names.** These are proved of the program as it's built.
+- `add` and `rename` give an object a name only after a lookup has found no object with it. That the
+  lookup misses none is only tested.
+- A rename writes the name of the object that it looked up, and keeps its kind. Apart from the
+  store's format, it writes only that object's record, index entries and former names, and does the
+  marking that an edit of a link does first. That marking is proved above to change no link or
+  contents, and to leave the collection freeing the same objects.
+- Recording a former name never replaces one that a version has already. That the names are recorded,
+  read and dropped at the right times is only tested.
+
 **Steps and commits.** These are proved of the program as it's built.
 - A step does no more units than it's asked for, and no fewer unless the collection ends. A unit
   changes at most one link, mark, object or piece of contents. The units that `apply` does are all
@@ -158,8 +179,8 @@ happens to be at the same number.
 - The paged tables give the same answers as those sets, through commits, splits and merges.
 - The commands find the right objects by name, keep contents and print the right answers. Drawn
   mixes of them are compared with a model of the spec, on tables whose pages split and are freed.
-- A version reads and restores as it was saved, whatever is done since, and `why` names the oldest.
-  Unchanged contents are stored once, and a dropped version's room is used again.
+- A version reads and restores as it was saved, whatever is done or renamed since, and `why` names
+  the oldest. Unchanged contents are stored once, and a dropped version's room is used again.
 - Once edits stop, a collection takes at most about two units for each object and link, and one for
   each 1,000 bytes that it frees.
 - `why`'s chain is a shortest one, and the search for it ends.
@@ -168,8 +189,9 @@ happens to be at the same number.
 - The ledger notices any mix of two commits' pages, and a full cache loses no change.
 - A journal beside the pages of another time is reported, or else loses no change.
 - A batch's searches cover the design only a few times in all.
-- Earlier builds refuse a store that has had a version. Those from before commits were numbered
-  refuse any that this one has written.
+- Builds without versions refuse a store that has had one, and builds without `rename` refuse one in
+  which a held object has been renamed. Those from before commits were numbered refuse any that this
+  one has written.
 
-test/versions.sh keeps twenty versions of 200,000 objects. slow/million.sh runs the largest test, on
-a million objects.
+test/versions.sh keeps twenty versions of 200,000 objects, and test/rename.sh renames 100,000 layers
+and their style. slow/million.sh runs the largest test, on a million objects.
