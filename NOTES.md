@@ -5,8 +5,9 @@
    commands find and print an object as NEW, but rule 8 says that a version reads exactly as saved.
    I kept the rule, so `--in` knows only the saved names, and `restore VERSION SCREEN` tries them
    first.
-2. Should `restore` bring back names too? It doesn't: it's defined to change only kinds, contents and
-   links, and another object may have the old name by then. `list --in` shows what the names were.
+2. Should `restore` bring back names too? It doesn't: it's defined to change only kinds, contents
+   and links, and another object may have the old name by then. `list --in` shows what the names
+   were.
 
 ## Rules that must always hold
 An object is *in use* if a screen, or an object that a version holds, reaches it by today's links.

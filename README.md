@@ -86,9 +86,9 @@ It's 3 if a file can't be used or is damaged. The change may then have been save
 - Commits are numbered, and a journal that's older or newer than `pages` is reported as damage. A
   copy made over another can leave one. Move it out of the folder, and run `check`.
 - During marking, an edit first marks both ends of its link. It searches backward from an unmarked
-  end for a marked object, and if there's none, that end is garbage. The search is usually short, but
-  can cover everything that leads to the object. `apply` does as much marking as it does searching,
-  so a large batch can't repeat a long search for each of its edits.
+  end for a marked object, and if there's none, that end is garbage. The search is usually short,
+  but can cover everything that leads to the object. `apply` does as much marking as it does
+  searching, so a large batch can't repeat a long search for each of its edits.
 - Marking starts from one list of the screens and the held objects, so more versions of the same
   objects don't slow it. `save`, `restore` and `drop` change that list and the links as edits do.
 - A version has each object's kind and links, and names an *edition* of its contents. A `put` writes
@@ -145,18 +145,18 @@ starts from, and that the collector's state is saved with each change.
 - `add` and `rename` give an object a name only after a lookup has found no object with it. That the
   lookup misses none is only tested.
 - A rename writes the name of the object that it looked up, and keeps its kind. Apart from the
-  store's format, it writes only that object's record, index entries and former names, and does the
-  marking that an edit of a link does first. That marking is proved above to change no link or
-  contents, and to leave the collection freeing the same objects.
-- Recording a former name never replaces one that a version has already. That the names are recorded,
-  read and dropped at the right times is only tested.
+  table of the store's own state, it writes only that object's record, index entries and former
+  names, and does the marking that an edit of a link does first. That marking is proved above to
+  change no link or contents, and to leave the collection freeing the same objects.
+- Recording a former name never replaces one that a version has already. That the names are
+  recorded, read and dropped at the right times is only tested.
 
 **Steps and commits.** These are proved of the program as it's built.
 - A step does no more units than it's asked for, and no fewer unless the collection ends. A unit
   changes at most one link, mark, object or piece of contents. The units that `apply` does are all
   marking.
-- A commit saves this store's `journal` durably before it touches `pages`. It then writes each of the
-  journal's records in its place, syncs `pages`, and only then removes the journal.
+- A commit saves this store's `journal` durably before it touches `pages`. It then writes each of
+  the journal's records in its place, syncs `pages`, and only then removes the journal.
 - A change that succeeds has committed. A refused command never commits, and nor do `get`, `status`,
   `why`, `list`, `show`, `versions` and `check`. Only `init` and a commit write to a store, and
   `init` never writes over a file.
