@@ -119,52 +119,62 @@ steps, when it runs on plain sets in memory. They're about calls that don't pani
   collection (src/only_garbage.stet).
 - A collection ends if it's given enough steps, whatever is edited meanwhile. The proved bound is
   loose, about the square of the number of objects ever added (src/progress.stet).
-- An edit of a link is refused only if one of its ends is garbage (src/fair_edits.stet). The search,
-  the marking and the edit are each proved. They're put together in a short copy of `set_link`, and
-  claims on the real one say that it makes those calls.
-- The chain that `why` finds really leads to the object from a screen, or in its second search from
-  the list that marking starts from. If a search finds none, there's none (src/reasons.stet).
+- The collector refuses an edit of a link only if it's going to free one of the two objects. The
+  marking that the edit does first changes no link or contents, nor which objects are freed. This is
+  proved of a short copy of the edit, and the real one is proved to make the same calls
+  (src/fair_edits.stet).
+- The chain that `why` finds really leads to the object from a screen, or failing that from a held
+  object. If it finds none, there's none (src/reasons.stet).
 
-The collector's proofs assume sound marks, counts and a sound work list. A new store has those, and
-each operation keeps them. `check` tests them in a real store, by an audit that's proved to pass
-exactly the sound ones. Copying the tables for that audit is only tested. So are two things that the
-proofs take as given: that the commands keep the list of screens and held objects that marking
-starts from, and that the collector's state is saved with each change.
+These proofs assume that the marks, the counts and the work list are in order. That's proved of a
+new store, and after each of the collector's operations. `check` tests it in a real store, by an
+audit that's proved to pass exactly the stores that are in order. Three things that they rely on are
+only tested:
+- The commands keep a correct list of the screens and held objects. That list is all that tells the
+  collector what a version needs.
+- The collector's state is saved with each change.
+- `check` gives the audit a true copy of the store.
 
-**Versions.** These are proved of the program as it's built.
-- Restoring one screen changes the contents and outgoing links of only the objects that it has
-  picked, and the kind of only that screen. It never picks a shared object (src/snapshot.stet).
-  Reading today's links for that is only tested, and so is that it brings back all that it should.
-- The search behind `save` and that restore finds exactly what its starting objects lead to.
-- The functions that write and free an edition of contents first read that no version holds it.
-  Keeping those counts is only tested.
-- Only `save` adds a version, and only `drop` removes one. Neither they nor `restore` do any of a
-  step's work, which is what frees objects.
+**The commands.** The next three lists are proved of the program as it's built. Apart from the
+searches and former names, they say which reads and writes a command may ask for, and in what order.
+That those find the right object and store the right bytes is only tested.
 
-**Names.** These are proved of the program as it's built.
-- `add` and `rename` give an object a name only after a lookup has found no object with it. That the
-  lookup misses none is only tested.
-- A rename writes the name of the object that it looked up, and keeps its kind. Apart from the
-  table of the store's own state, it writes only that object's record, index entries and former
-  names, and does the marking that an edit of a link does first. That marking is proved above to
-  change no link or contents, and to leave the collection freeing the same objects.
-- Recording a former name never replaces one that a version has already. That the names are
-  recorded, read and dropped at the right times is only tested.
+*Versions*
+- Restoring one screen picks the objects to bring back, and never picks a shared one. It changes no
+  other object's contents or outgoing links, and no kind but that screen's (src/snapshot.stet). That
+  it starts from the screen that you named, reads today's links correctly and brings back all that
+  it should is only tested.
+- The search that `save` and that restore use finds all that the links lead to, and nothing else.
+  That `save` then records it all is only tested.
+- `put`, `restore` and `drop` overwrite or free contents only after reading that no version holds
+  them. Keeping count of what versions hold is only tested.
+- Only `save` adds a version, and only `drop` removes one. Neither they nor `restore` take a step of
+  a collection, which is what frees objects.
 
-**Steps and commits.** These are proved of the program as it's built.
+*Names*
+- No two objects have the same name. What's proved is that `add` and `rename` give a name only after
+  a lookup has found it free. That the lookup misses no name is only tested.
+- A rename keeps the object's kind, and writes no contents, no links and no other object's name or
+  kind. That the new name then finds the object, and the old one doesn't, is only tested.
+- A rename doesn't change which objects a collection frees. What's proved is that its only marking
+  is the kind that an edit of a link does first, as above. A rename can also write the collector's
+  saved state again, and that this leaves it the same is only tested.
+- A version keeps the names that it was saved with. What's proved is that recording an object's
+  former name never replaces one that the version has already. That former names are saved, read and
+  dropped at the right times is only tested.
+
+*Steps and commits*
 - A step does no more units than it's asked for, and no fewer unless the collection ends. A unit
   changes at most one link, mark, object or piece of contents. The units that `apply` does are all
   marking.
 - A commit saves this store's `journal` durably before it touches `pages`. It then writes each of
-  the journal's records in its place, syncs `pages`, and only then removes the journal.
+  the journal's records in its place, syncs `pages`, and only then removes the journal. That the
+  journal has the right pages, and that a crash therefore loses nothing, is only tested.
 - A change that succeeds has committed. A refused command never commits, and nor do `get`, `status`,
   `why`, `list`, `show`, `versions` and `check`. Only `init` and a commit write to a store, and
   `init` never writes over a file.
-- A command takes the lock on `pages` before it looks for a journal, and syncs the name of any that
-  it finds before it goes on.
-
-These say which calls are made. That the journal has the right pages, and that a crash therefore
-loses nothing, is only tested.
+- A command locks `pages` before it looks for a journal. If it finds one, it makes sure that a power
+  cut can't take that journal away before it goes on.
 
 **Checked at run time.** Each page that's read from disk is checked against its own checksum, and
 against the ledger. The header has only its own. An earlier build's store gets a full ledger with its
