@@ -45,3 +45,72 @@ README.md or NOTES.md allows each of these, but each could hurt a user. The wors
    in a journal at mode 644.
 8. **The previous build calls a sound store "damaged"** once a held object has been renamed, even
    after the version is dropped. That could lead someone to put an older backup over it.
+
+## 2027-01-07, at c44680c (second review, of the same code)
+**One bug found, of time and room.** I saw no lost data and no wrong answer.
+
+### Bug: after many renames, dropping old versions takes minutes, and gigabytes of memory
+Keep a version a day for a year, import 100,000 layers, give them their real names, and drop the
+oldest month:
+
+    designgc db init
+    designgc db add screen home
+    for i in $(seq 365); do designgc db save day$i; done
+    seq 100000 | sed "s|.*|add component 'Frame &' home|" | designgc db apply
+    designgc db save imported
+    seq 100000 | sed "s|.*|rename 'Frame &' layer-&|" | designgc db apply
+    designgc db drop day1
+    time for i in $(seq 2 31); do designgc db drop day$i; done
+
+**The right answer** is that the drops take about as long as they do without the renames, and that
+the file grows by a few megabytes. Each dropped version holds just `home`, which was never renamed,
+and only `imported` holds any layer.
+
+**What the program did:**
+
+| | Without the renames | With them |
+|-|-|-|
+| The 30 drops | 0.08 s | 3 min 40 s |
+| One drop, while all other commands wait | under 0.01 s, in 1 MB of memory | 7 s, in 2.4 GB |
+| `get home --in imported` | 0.02 s | 2.3 s |
+| The size of `pages`, which never shrinks | 12 MB | 822 MB |
+
+The renames themselves took 2.4 GB of memory. With 1,000 versions, the file was 2 GB, and one drop
+took 20 s and 6 GB.
+
+It also happens when every version holds every layer. With 365 versions of 20,000 layers, named like
+`Checkout / Payment / Frame 12` and each renamed once, the 30 drops went from 1.4 s to 97 s, and the
+file from 173 MB to 542 MB.
+
+The ticket's figures are for twenty versions, but nothing limits their number. README.md says that a
+former name is kept "for each version", and doesn't mention any cost to `drop`.
+
+### What else I tried, with the built program
+- 80 random runs against my own model, about 100,000 commands. They had names with equal CRC-32C,
+  names and contents on each side of the 1,000-byte pieces, and 927 commits that failed after their
+  journal was saved, with more work on top. Then 800 flipped bits, zeroed pages and misplaced pages.
+- A 4.8 GB store, large enough for the ledger's third level, with a `put` of 2.3 GB that was killed
+  and left a 3.2 GB journal. Then `save`, `restore`, `drop`, `collect` and `check` on it.
+- `put` cut off by Ctrl-C, SIGTERM or a terminal's hangup, or reading a folder or a non-blocking
+  pipe. A kill while the journal is being saved.
+- Sixteen editors beside two collectors, on 200,000 objects. No edit took over 0.3 s.
+- Empty arguments, names that look like options, the limits of `--work`, odd paths to a store, and
+  batches with other line endings or a byte order mark.
+
+### For the owner to decide
+These add to the eight above. The worst comes first.
+
+1. **One damaged page can stop all collection, with no way to repair it.** Flip a bit in a garbage
+   object's contents. Every `collect` then fails with exit code 3, and `start` is refused. Flip one
+   in today's contents of an object, and both `put` and `restore` fail, though `get --in` still
+   prints the version's sound copy. Rule 7 allows this. Should damaged contents be replaceable?
+2. **`apply` can take a line differently than it was meant, and exit with 0.** A name with a leading
+   dash needs `--` on the command line, but in a batch `--` is itself a name: `add style -- home`
+   adds a style named `--`. A batch whose lines end in a bare CR, and whose first is a comment, is
+   skipped whole.
+3. **A backup by hard links isn't one.** After `cp -al db backup`, a `put` in `db` changes `backup`
+   too. README.md says only "copy the whole folder".
+4. **Suspending `collect` with Ctrl-Z can hold up every other command,** even `status`. After 10 s,
+   the one that's waiting prints a message that says to end the other run.
+5. **A store's path can't end in `/.`.** `designgc db/. list` fails with "an invalid path", though
+   `.` and `db/` work.
