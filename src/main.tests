@@ -1172,12 +1172,21 @@ test "a restore leaves today's names, and why prints them" with scenarios {
   })
 }
 
-test "a screen is restored by its saved name, even if another has that today" with scenarios {
+test "a name that means one object in the version and another today restores neither"
+    with scenarios {
   with_sample(() => {
     _ = ok("save v1")
-    _ = ok("apply", "retire home\nretire settings\nrename settings options\nrename home settings")
-    _ = ok("restore v1 settings")
-    expect ok("list").starts_with("component settings\nscreen options\n")
+    _ = ok("rename home 'old home'")
+    _ = ok(each("rename settings home", "rename card home", "add screen home", "add style home"))
+    for name in ["home", "'old home'"] { _ = ok("put {name}", "unsaved") }
+    if each(true, false) { _ = ok("start") }
+
+    before = pages_file()
+    expect_refusal(
+      "restore v1 home",
+      "home is another object today: the one in version v1 is now named 'old home'",
+    )
+    expect pages_file() == before
   })
 }
 
