@@ -106,7 +106,7 @@ pub fn Design.use_version(edit self, words: [Text]) -> Bool {
       saved = Design { items: @to_restore[version] }
       at = @versions[version].keys().find(name)
       screen = at.map(position => Text(saved.items.key_at(position))) else Text(name)
-      if not saved.screens().has(screen) { return false }
+      if not saved.screens().has(screen) or (screen != name and @items.has(name)) { return false }
       @restore_screen(saved, screen)
     }
     else => return false

@@ -246,6 +246,27 @@ pub fn Session.act_with_versions(edit self, most_work: Int) {
   }
 }
 
+// Few enough that objects often get a name that a version has for another.
+const few_names: List<Text> = ["a", "b", "c", "d", "a-2", "a-3", "a-2-2", "a-02", "b-2", "c-3"]
+
+// Like `act_with_versions`, but most of the commands give a name, or restore.
+pub fn Session.act_with_few_names(edit self) {
+  version = "v{@rng.below(3)}"
+  (name, other) = (few_names[@rng.below(few_names.size)], @any_name())
+  saved = @model.in_version(version) else Design {}
+  match @rng.below(16) {
+    0..=3 => @apply([["rename", other, name]])
+    4 => @apply(@swap(other, @any_name()))
+    5 => @apply([["add", "screen", name]])
+    6 => @apply([["add", "style", name] + if @rng.below(2) == 0 { [other] } else { List<Text>() }])
+    7 | 8 => @use_version([if @model.versions.has(version) { "restore" } else { "save" }, version])
+    9..=11 => @use_version(["restore", version, @rng.choice(saved.screens() + [other]) else other])
+    12 => @inspect_version(version, name)
+    13 => @start()
+    else => @act_with_versions(16)
+  }
+}
+
 pub fn Session.inspect_all(self) {
   for name in @model.items.keys() {
     @inspect(name)

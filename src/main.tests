@@ -1190,6 +1190,18 @@ test "a name that means one object in the version and another today restores nei
   })
 }
 
+test "restores agree with the model when objects keep taking each other's names" (seed: u32)
+    with scenarios {
+  set_time_limit(120s)
+  with_store(() => {
+    var session = Session.new(seed)
+    for kind in ["screen", "style", "screen"] { session.import_part(kind, 2, 0) }
+    for _ in 0..150 { session.act_with_few_names() }
+    session.inspect_all()
+    session.collect()
+  })
+}
+
 test "a dropped version's names go with it, and the others keep theirs" with scenarios {
   with_store(() => {
     _ = ok("add screen n1")

@@ -66,6 +66,13 @@ pub fn Store.restore(edit self, version: Str) {
 }
 
 pub fn Store.restore_screen(edit self, version: Str, name: Str) {
+  // The screen that it picks is the one that any other command would take the name for, if any.
+  claim before Snapshot.part_to_restore(_, chosen, _) {
+    any Tables.find(_, sought) returned found {
+      sought == name and (found is none or found == chosen)
+    }
+  }
+
   // It changes only the objects in `part_to_restore`, which has no shared one.
   claim before Snapshot.part_to_restore(_, _, today) {
     last Tables.today returned found and identical(found, today)
