@@ -1,11 +1,7 @@
 # Notes
 
 ## Open questions
-1. Should `--in` use the names that a version was saved with? The ticket for `rename` says that
-   commands find and print an object as NEW, but rule 8 says that a version reads exactly as saved.
-   I kept the rule, so `--in` knows only the saved names, and `restore VERSION SCREEN` tries them
-   first.
-2. Should `restore` bring back names too? It doesn't: it's defined to change only kinds, contents
+1. Should `restore` bring back names too? It doesn't: it's defined to change only kinds, contents
    and links, and another object may have the old name by then. `list --in` shows what the names
    were.
 
@@ -38,8 +34,10 @@ An object is *in use* if a screen, or an object that a version holds, reaches it
   once its object has been renamed or freed, even if a version has it.
 - Renaming an object to its own name does nothing, but is still refused if it's being freed.
 - Later lines of an `apply` see a new name. A renamed object keeps its place in `list`.
-- `restore VERSION SCREEN` takes the name that the screen was saved with. If the version has no
-  object of that name, it takes today's. `why` always prints today's names.
+- `restore VERSION SCREEN` takes the screen's saved name or today's. It refuses a name that means
+  one object in the version and another today, whatever their kinds, and gives today's name of the
+  version's. So after two screens swap names, one has to be renamed before either is restored alone.
+- `why` always prints today's names.
 - Versions' names follow the same rules, but are a separate set. `drop` frees one.
 - Names are printed as a shell would need them quoted. `apply` reads them the same way, and skips
   blank lines and `#` comments.

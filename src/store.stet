@@ -34,6 +34,7 @@ pub type Refusal =
   | no_version(Text)
   | not_in_version(name: Text, version: Text)
   | not_a_saved_screen(name: Text, version: Text)
+  | ambiguous(name: Text, version: Text, todays_name: Text)
 
 pub fn Refusal.message(self) -> Text {
   match self {
@@ -51,6 +52,8 @@ pub fn Refusal.message(self) -> Text {
       "version {shlex.quote(version)} has no object named {shlex.quote(name)}"
     :not_a_saved_screen(name, version) =>
       "{shlex.quote(name)} wasn't a screen in version {shlex.quote(version)}"
+    :ambiguous(name, version, todays_name) => "{shlex.quote(name)} is another object today: "
+      + "the one in version {shlex.quote(version)} is now named {shlex.quote(todays_name)}"
   }
 }
 

@@ -29,14 +29,8 @@ fn Store.id_in(edit self, saved: Named, name: Str) -> Id? {
     if former == name { return id }
   }
 
-  id = try @held_id(saved.snapshot, name)
-  if saved.former_names.has(id) { none } else { id }
-}
-
-// Returns the id of the object that has this name today, if the snapshot has it.
-fn Store.held_id(edit self, saved: Snapshot, name: Str) -> Id? {
   id = try @tables.find(name)
-  if saved.records.has(id) { id } else { none }
+  if saved.snapshot.records.has(id) and not saved.former_names.has(id) { id } else { none }
 }
 
 pub fn Store.save(edit self, name: Str) {
@@ -94,8 +88,10 @@ pub fn Store.restore_screen(edit self, version: Str, name: Str) {
 
   named = @named(version)
   saved = named.snapshot
-  screen =
-    @id_in(named, name) else @held_id(saved, name) else fail Refusal.not_in_version(name, version)
+  current = @tables.find(name)
+  screen = @id_in(named, name) else current else fail Refusal.not_in_version(name, version)
+  if not saved.records.has(screen) { fail Refusal.not_in_version(name, version) }
+  if current is some(id) and id != screen { fail Refusal.ambiguous(name, version, @name(screen)) }
   if saved.records[screen].kind is not :screen { fail Refusal.not_a_saved_screen(name, version) }
   for id in saved.part_to_restore(screen, @tables.today()) {
     @restore_object(id, saved.records[id])
