@@ -1160,15 +1160,71 @@ test "a version reads with the names that it was saved with" with scenarios {
   })
 }
 
-test "a restore leaves today's names, and why prints them" with scenarios {
+test "restoring a version undoes a swap of names" with scenarios {
+  with_store(() => {
+    _ = ok("apply", "add screen home\nadd style light home\nadd style dark home")
+    for name in ["light", "dark"] { _ = ok("put {name}", name) }
+    _ = ok("save v1")
+    _ = ok("apply", "rename light spare\nrename dark light\nrename spare dark")
+    _ = ok("save v2")
+    expect ok(each("restore v1", "restore v1 home")) == ""
+    expect ok("get light") == "light" and ok("get light --in v1") == "light"
+    expect ok("get dark") == "dark" and ok("get dark --in v2") == "light"
+  })
+}
+
+test "why prints today's names, until a restore brings back the saved ones" with scenarios {
   with_sample(() => {
     _ = ok("save v1")
     _ = ok("apply", "rename settings options\nretire options\nrename card tile\nadd style card")
     _ = ok("unlink tile button")
     expect ok("why tile") == "tile is kept: version v1 holds tile\n"
-    _ = ok(each("restore v1", "restore v1 settings", "restore v1 options"))
-    expect ok("why button") == "button is kept: screen options -> tile -> button\n"
-    expect ok("show card") == "style card\n" and ok("list --in v1") == live_objects
+    expect ok(each("restore v1", "restore v1 settings", "restore v1 options"))
+      == "renamed card to card-2\n"
+    expect ok("why button") == "button is kept: screen settings -> card -> button\n"
+    expect ok("show card-2") == "style card-2\n" and ok("list --in v1") == live_objects
+  })
+}
+
+test "an object that gives way gets the least number that's free after the restore" with scenarios {
+  with_store(() => {
+    _ = ok("apply", "add screen 'a b'\nadd screen 'a b-2'\nadd screen c")
+    _ = ok("save v1")
+    _ = ok("apply", "rename 'a b' x\nrename 'a b-2' y\nrename c 'a b-4'")
+    _ = ok("apply", "add style c\nadd style 'a b'\nadd style 'a b-3'")
+    expect ok("restore v1") == "renamed c to c-2\nrenamed 'a b' to 'a b-4'\n"
+    expect ok("list")
+      == "screen 'a b'\nscreen 'a b-2'\nscreen c\nstyle c-2\nstyle 'a b-4'\nstyle 'a b-3'\n"
+  })
+}
+
+test "when one screen is restored, a shared object keeps its name" with scenarios {
+  with_sample(() => {
+    _ = ok("save v1")
+    _ = ok("apply", "rename card tile\nadd style card home")
+    expect ok("restore v1 settings") == "renamed tile to card-2\n"
+    expect ok("show card") == "style card\n  <- home\n"
+
+    // It gives way again, but already has the name that it would get.
+    expect ok("restore v1 settings") == ""
+    expect ok("why button") == "button is kept: screen settings -> card-2 -> button\n"
+    expect ok("restore v1") == "renamed card to card-2\n"
+  })
+}
+
+test "garbage gives way at any point in a collection, and is still freed" with scenarios {
+  with_sample(() => {
+    _ = ok("save v1")
+    _ = ok("apply", "rename blue navy\nrename old-item blue")
+    _ = ok("start")
+
+    // The next unit after these would free it.
+    for _ in 0..each(0..=24) { _ = ok("step --work 1") }
+    expect ok(each("restore v1", "restore v1 settings")) == "renamed blue to blue-2\n"
+    expect ok("why blue-2").starts_with("blue-2 is being freed") and ok("check") == "ok\n"
+    _ = ok("step")
+    expect ok("status") == status_text("collection 1 is finished", 5, 2, 2)
+    expect ok("list") == live_objects
   })
 }
 
