@@ -39,26 +39,34 @@ pub fn Design.apply(edit self, words: [Text]) -> Bool {
     }
     ["retire", name] if @items.get(name)?.kind == "screen" => @items[name].kind = "component"
     ["rename", name, new_name]
-        if @may_use(name) and (new_name == name or not @items.has(new_name)) => {
-      @items = renamed(@items, name, new_name)
-      for version in @versions.keys() {
-        @to_restore[version] = renamed(@to_restore[version], name, new_name)
-      }
-    }
+      if @may_use(name) and (new_name == name or not @items.has(new_name)) =>
+        @rename(Map.of_pairs([(Text(name), Text(new_name))]))
     else => return false
   }
 
   true
 }
 
-fn renamed(items: Map<Text, Item>, name: Str, new_name: Str) -> Map<Text, Item> {
-  var changed = Map<Text, Item>()
-  for other, item in items {
-    targets =
-      Set.of(item.targets.map(target => Text(if target == name { new_name } else { target[..] })))
-    changed[if other == name { new_name } else { other[..] }] = Item { ..item, targets }
+// Gives the new names all at once.
+fn Design.rename(edit self, new_names: Map<Text, Text>) {
+  @items = renamed(@items, new_names)
+  for version in @versions.keys() {
+    @to_restore[version] = renamed(@to_restore[version], new_names)
   }
 
+  @garbage = Set.of(@garbage.map(name => name_after(name, new_names)))
+}
+
+fn name_after(name: Str, new_names: Map<Text, Text>) -> Text { new_names.get(name) else name }
+
+fn renamed(items: Map<Text, Item>, new_names: Map<Text, Text>) -> Map<Text, Item> {
+  var changed = Map<Text, Item>()
+  for name, item in items {
+    targets = Set.of(item.targets.map(target => name_after(target, new_names)))
+    changed[name_after(name, new_names)] = Item { ..item, targets }
+  }
+
+  expect changed.size == items.size
   changed
 }
 
@@ -86,8 +94,8 @@ pub fn Design.in_version(self, version: Str) -> Design? {
   Design { items: try @versions.get(version) }
 }
 
-// Like `apply`, for `save`, `drop` and `restore`.
-pub fn Design.use_version(edit self, words: [Text]) -> Bool {
+// Like `apply`, for `save`, `drop` and `restore`. Returns what it prints, or none if it's refused.
+pub fn Design.use_version(edit self, words: [Text]) -> Text? {
   match words.map(word => word[..])[..] {
     ["save", version] if not @versions.has(version) => {
       reached = @distances(@screens())
@@ -101,35 +109,65 @@ pub fn Design.use_version(edit self, words: [Text]) -> Bool {
     ["restore", version] if @versions.has(version) => {
       for name in @screens() { @items[name].kind = "component" }
       for name, item in @to_restore[version] { @items[name] = item }
+      return @restore_names(version, Set.of(@to_restore[version].keys()), Set())
     }
     ["restore", version, name] if @versions.has(version) => {
       saved = Design { items: @to_restore[version] }
       at = @versions[version].keys().find(name)
       screen = at.map(position => Text(saved.items.key_at(position))) else Text(name)
-      if not saved.screens().has(screen) or (screen != name and @items.has(name)) { return false }
-      @restore_screen(saved, screen)
+      if not saved.screens().has(screen) or (screen != name and @items.has(name)) { return none }
+      return @restore_screen(version, saved, screen)
     }
-    else => return false
+    else => return none
   }
 
-  true
+  ""
 }
 
-fn Design.restore_screen(edit self, saved: Design, screen: Str) {
+fn Design.restore_screen(edit self, version: Str, saved: Design, screen: Str) -> Text {
   // A chain that passes through the screen needs one of its links.
   var without = Design { items: @items }
   without.items[screen].targets.clear()
-  reached = without.distances(@screens())
+  shared_names = Set.of(without.distances(@screens()).keys().filter(name => name != screen))
 
   var waiting: List<Text> = [screen], met = Set<Text>()
   while waiting.pop() is some(name) {
-    is_shared = name != screen and reached.has(name)
-    if is_shared or not met.add(name) { continue }
+    if shared_names.has(name) or not met.add(name) { continue }
     @items[name] = Item { ..saved.items[name], kind: @items[name].kind }
     waiting.extend(saved.items[name].targets.keys())
   }
 
   @items[screen].kind = "screen"
+  @restore_names(version, met, shared_names)
+}
+
+// Both sets have today's names. Returns what `restore` prints.
+fn Design.restore_names(
+  edit self,
+  version: Str,
+  brought_back: Set<Text>,
+  shared_names: Set<Text>,
+) -> Text {
+  var wanted = Map.of(@items.keys(), name => (copy name, copy name)), giving_way = Set<Text>()
+  for at, name in @to_restore[version].keys() {
+    if not brought_back.has(name) { continue }
+    saved_name = @versions[version].key_at(at)
+    wanted[name] = saved_name
+    if @items.has(saved_name) and not brought_back.has(saved_name) {
+      giving_way.add(if shared_names.has(saved_name) { name } else { saved_name })
+    }
+  }
+
+  var new_names = wanted.filter((name, _) => not giving_way.has(name)), printed = ""
+  for name in @items.keys().filter(name => giving_way.has(name)) {
+    var number = 2
+    while new_names.values().has("{wanted[name]}-{number}") { number += 1 }
+    new_names[name] = "{wanted[name]}-{number}"
+    if new_names[name] != name { printed.add("renamed {name} to {new_names[name]}\n") }
+  }
+
+  @rename(new_names)
+  printed
 }
 
 // What `versions` prints.

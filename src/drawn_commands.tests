@@ -213,9 +213,21 @@ pub fn Session.inspect_version(self, version: Str, name: Str) {
 
 // Runs `save`, `restore` or `drop`, which frees nothing.
 pub fn Session.use_version(edit self, words: [Text]) {
-  expect_verdict(@model.use_version(words), words.join(" "))
+  command = words.join(" ")
+  if @model.use_version(words) is some(printed) {
+    expect output_of(command) == printed
+  } else {
+    expect_verdict(false, command)
+  }
+
   expect output_of("versions") == @model.catalog() and output_of("list") == @model.listing()
   expect output_of("check") == "ok\n"
+
+  // Whatever the model says, a whole restore leaves each saved name on an object of the saved kind.
+  if words.size == 2 and words[0] == "restore" and @model.versions.has(words[1]) {
+    (saved, stored) = (output_of("list --in {words[1]}"), output_of("list"))
+    expect Set.of(stored.lines()).has_all(Set.of(saved.lines()))
+  }
 }
 
 fn Session.swap(edit self, first: Str, second: Str) -> List<List<Text>> {
