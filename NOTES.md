@@ -1,9 +1,7 @@
 # Notes
 
 ## Open questions
-1. Should `restore` bring back names too? It doesn't: it's defined to change only kinds, contents
-   and links, and another object may have the old name by then. `list --in` shows what the names
-   were.
+None.
 
 ## Rules that must always hold
 An object is *in use* if a screen, or an object that a version holds, reaches it by today's links.
@@ -23,11 +21,12 @@ An object is *in use* if a screen, or an object that a version holds, reaches it
    put back whole is just an earlier store.
 8. Until I drop it, a version reads and restores exactly as I saved it, whatever has been edited,
    restored, dropped, collected or killed since.
-9. Restoring one screen never changes the kind, contents or outgoing links of a shared object: one
-   that another screen reaches without passing through it, or that is another screen.
+9. Restoring one screen never changes the name, kind, contents or outgoing links of a shared object:
+   one that another screen reaches without passing through it, or that is another screen.
 10. A rename changes one object's name, and no kind, contents or link.
 11. No two objects in the store ever have the same name.
 12. A rename never changes which objects a collection frees.
+13. After a whole restore, each object that the version holds has its saved name.
 
 ## Other rules
 - A name is compared byte for byte. It can't be blank or have control characters. It's free again
@@ -38,6 +37,7 @@ An object is *in use* if a screen, or an object that a version holds, reaches it
   one object in the version and another today, whatever their kinds, and gives today's name of the
   version's. So after two screens swap names, one has to be renamed before either is restored alone.
 - `why` always prints today's names.
+- Garbage that gives way to a restored name is still freed, under its new one.
 - Versions' names follow the same rules, but are a separate set. `drop` frees one.
 - Names are printed as a shell would need them quoted. `apply` reads them the same way, and skips
   blank lines and `#` comments.

@@ -51,10 +51,10 @@ Each is run as `designgc STORE COMMAND`, where STORE is a folder.
 | `collect [--work N]` | Steps to the end of the running collection, or of a new one. Other commands get their turn between steps |
 | `why NAME` | Explains why an object was kept, by a shortest chain of links from a screen, or else from a held object, with the oldest version that holds it |
 | `status`, `list`, `show NAME` | Prints the progress and counts, every object, or one object's links |
-| `save VERSION` | Records every object that a screen reaches, with its kind, contents and outgoing links. The version *holds* those objects |
+| `save VERSION` | Records every object that a screen reaches, with its name, kind, contents and outgoing links. The version *holds* those objects |
 | `versions` | Prints each version and its counts, oldest first |
 | `list`, `show` or `get` with `--in VERSION` | Answers as if the store had only what that version recorded, with the names of that time |
-| `restore VERSION` | Gives each object that it holds its recorded kind, contents and outgoing links, and retires any other screen |
+| `restore VERSION` | Gives each object that it holds its recorded name, kind, contents and outgoing links, and retires any other screen |
 | `restore VERSION SCREEN` | Brings back one screen, and leaves shared objects as they are |
 | `drop VERSION` | Forgets a version |
 | `check` | Reads the whole store and its versions, and reports any damage, including marks or a work list that would mislead the collector |
@@ -69,8 +69,14 @@ without passing through that screen. The recorded links are followed from it as 
 object, and each other object on the way gets its recorded contents and outgoing links. The screen
 becomes a screen again if it was retired, and no other kind changes.
 
-A rename doesn't change a version, so `--in` still uses the names that it was saved with. `restore`
-changes no name.
+A rename doesn't change a version, so `--in` still uses the names that it was saved with. Either kind
+of `restore` gives each object that it brings back its saved name. If an object that isn't brought
+back has that name, it gives way, unless it's shared, and then the restored one does. The one that
+gives way becomes NAME-N, with the smallest N from 2 that's free after the restore. If that changes
+its name, `restore` prints `renamed OLD to NEW`, in `list` order.
+
+SCREEN is the screen's saved name or today's. It's refused if it names one object in the version and
+another today.
 
 The exit code is 1 if a command is refused, which changes nothing, and 2 for a wrong command line.
 It's 3 if a file can't be used or is damaged. The change may then have been saved, but never in part.
@@ -136,14 +142,15 @@ only tested:
 - `check` gives the audit a true copy of the store.
 
 **The commands.** The next three lists are proved of the program as it's built. Apart from the
-searches and former names, they say which reads and writes a command may ask for, and in what order.
+searches and the choice of names, they say which reads and writes a command may ask for, and in what order.
 That those find the right object and store the right bytes is only tested.
 
 *Versions*
-- Restoring one screen picks the objects to bring back, and never picks a shared one. It changes no
-  other object's contents or outgoing links, and no kind but that screen's (src/snapshot.stet). That
-  it starts from the screen that you named, reads today's links correctly and brings back all that
-  it should is only tested.
+- Restoring one screen picks the objects to bring back, and never picks or renames a shared one. It
+  changes no other object's contents or outgoing links, and no kind but that screen's
+  (src/snapshot.stet). If a lookup of the name that you gave finds an object today, it starts from no
+  other. That it finds the screen by its saved name, reads today's links correctly and brings back
+  all that it should is only tested.
 - The search that `save` and that restore use finds all that the links lead to, and nothing else.
   That `save` then records it all is only tested.
 - `put`, `restore` and `drop` overwrite or free contents only after reading that no version holds
@@ -154,6 +161,10 @@ That those find the right object and store the right bytes is only tested.
 *Names*
 - No two objects have the same name. What's proved is that `add` and `rename` give a name only after
   a lookup has found it free. That the lookup misses no name is only tested.
+- The names that a restore chooses are unique, if today's and the version's are. Each object that's
+  brought back gets its saved name unless a shared one has it, and any other keeps its name unless
+  that's wanted (src/naming.stet). A restore gives no names but those. That it reads the names
+  correctly, gives them all, picks the smallest N and prints the right lines is only tested.
 - A rename keeps the object's kind, and writes no contents, no links and no other object's name or
   kind. That the new name then finds the object, and the old one doesn't, is only tested.
 - A rename doesn't change which objects a collection frees. What's proved is that its only marking

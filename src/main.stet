@@ -14,8 +14,8 @@ import ./tables
 // Only `init` and a commit write to a store.
 claim never uses files except [files.read, pager.create, pager.open, pager.Pager.commit]
 
-// Only `rename` changes an object's name.
-claim never uses tables.Tables.set_name except [store.Store.rename]
+// Only `rename` and `restore` change an object's name.
+claim never uses tables.Tables.set_name except [store.Store.rename, store.Store.restore_names]
 
 // Keeps a design's screens, components and styles, and frees those that are no longer in use.
 data Options { store: cli.File, command: Command }
@@ -82,6 +82,9 @@ fn run(folder: Path, command: Command) {
   claim if command is not :drop(_) { tables.Tables.remove_version never called }
   claim if command is :save(_) | :restore(_, _) | :drop(_) { Collector.advance never called }
 
+  // Nothing but `restore` gives saved names back.
+  claim if command is not :restore(_, _) { store.Store.restore_names never called }
+
   match command {
     :init => tables.create(folder)
     :add(kind, name, from) => apply(folder, :add(kind, name, from))
@@ -120,13 +123,13 @@ fn run(folder: Path, command: Command) {
       print(store.read(folder, (edit design) => report.details(design.details(name, view.version))))
     :save(version) => store.change(folder, (edit design) => design.save(version))
     :versions => print(store.read(folder, (edit design) => report.versions(design.versions())))
-    :restore(version, screen) => store.change(folder, (edit design) => {
+    :restore(version, screen) => print(report.displaced(store.change(folder, (edit design) => {
       if screen is some(name) {
         design.restore_screen(version, name)
       } else {
         design.restore(version)
       }
-    })
+    })))
     :drop(version) => store.change(folder, (edit design) => design.drop(version))
     :check => {
       store.read(folder, (edit design) => design.check())

@@ -1309,6 +1309,14 @@ test "whatever fails, a version's former names are dropped with it or not at all
   })
 }
 
+test "whatever fails, a restore brings back names with the rest or not at all" with scenarios {
+  set_time_limit(120s)
+  with_edited_version(() => {
+    _ = ok("apply", "rename button knob\nadd style button promo")
+    scenarios.check_all_or_nothing("db restore v1", reads: reads + version_reads)
+  })
+}
+
 test "of two commands at once that want the same name, only one gets it" with scenarios {
   set_time_limit(120s)
   with_sample(() => {

@@ -2,7 +2,7 @@
 import shlex
 import ./collector { Collector, Phase }
 import ./graph { Object }
-import ./store { Details, Reason }
+import ./store { Details, Displaced, Reason }
 import ./tables { Version }
 
 fn object_line(object: Object) -> Text { "{object.kind.name} {shlex.quote(object.name)}\n" }
@@ -22,6 +22,10 @@ pub fn versions(all: [Version]) -> Text {
       version => "{shlex.quote(version.name)}: screens {version.screens}, objects {version.objects}\n"
     )
     .join("")
+}
+
+pub fn displaced(all: [Displaced]) -> Text {
+  all.map(one => "renamed {shlex.quote(one.name)} to {shlex.quote(one.new_name)}\n").join("")
 }
 
 fn progress(number: Size, phase: Phase) -> Text {

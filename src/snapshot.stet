@@ -81,12 +81,15 @@ pub fn Snapshot.reach(self, starts: [Id], barred: Set<Id> = Set()) -> Set<Id> {
   reached
 }
 
-// Returns the objects that restoring one of this snapshot's screens brings back. Today's other
+pub data Part { restored: Set<Id>, shared_objects: Set<Id> }
+
+// Picks the objects that restoring one of this snapshot's screens brings back. Today's other
 // screens, and what they reach without passing through it, are shared and so are left out.
-pub fn Snapshot.part_to_restore(self, screen: Id, today: Snapshot) -> Set<Id> {
-  claim result.has(screen)
+pub fn Snapshot.part_to_restore(self, screen: Id, today: Snapshot) -> Part {
+  claim result.restored.has(screen)
+  claim every id in result.restored { not result.shared_objects.has(id) }
   claim every chain: Chain {
-    if today.shares(chain, screen) { not result.has(chain.end()) }
+    if today.shares(chain, screen) { result.shared_objects.has(chain.end()) }
   }
 
   shared_objects = today.reach(today.screens(), Set.of([screen]))
@@ -96,7 +99,7 @@ pub fn Snapshot.part_to_restore(self, screen: Id, today: Snapshot) -> Set<Id> {
     a_chain_stays_inside(today, screen, shared_objects, chain)
   }
 
-  @reach([screen], shared_objects)
+  Part { restored: @reach([screen], shared_objects), shared_objects }
 }
 
 spec data Chain { ids: List<Id> }

@@ -6,6 +6,7 @@ import shlex
 import ./audit
 import ./collector { Collector, Doomed }
 import ./graph { Graph, Id, Kind, Object, root }
+import ./naming { Names }
 import ./page { Damaged }
 import ./pager { Pager }
 import ./routes

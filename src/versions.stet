@@ -10,7 +10,7 @@ fn Store.version(edit self, name: Str) -> Version {
 }
 
 // A version's snapshot, with its names for the objects that have been renamed since.
-data Named { snapshot: Snapshot, former_names: Map<Id, Text> }
+data Named { snapshot: Snapshot, former_names: Names }
 
 fn Store.named(edit self, name: Str) -> Named {
   version = @version(name)
@@ -45,8 +45,12 @@ pub fn Store.save(edit self, name: Str) {
   @tables.add_version(name, today.only(reached))
 }
 
-pub fn Store.restore(edit self, version: Str) {
-  saved = @tables.recorded(@version(version))
+// Both kinds of restore return the objects that got a new name because they had to give way.
+pub data Displaced { name: Text, new_name: Text }
+
+pub fn Store.restore(edit self, version: Str) -> List<Displaced> {
+  named = @named(version)
+  saved = named.snapshot
   for id, record in saved.records {
     @restore_object(id, record)
     if @tables.object(id).kind != record.kind { @set_kind(id, record.kind) }
@@ -57,9 +61,11 @@ pub fn Store.restore(edit self, version: Str) {
       @set_kind(id, :component)
     }
   }
+
+  @restore_names(named.former_names, Set())
 }
 
-pub fn Store.restore_screen(edit self, version: Str, name: Str) {
+pub fn Store.restore_screen(edit self, version: Str, name: Str) -> List<Displaced> {
   // The screen that it picks is the one that any other command would take the name for, if any.
   claim before Snapshot.part_to_restore(_, chosen, _) {
     any Tables.find(_, sought) returned found {
@@ -67,21 +73,25 @@ pub fn Store.restore_screen(edit self, version: Str, name: Str) {
     }
   }
 
-  // It changes only the objects in `part_to_restore`, which has no shared one.
+  // It brings back only the objects that `part_to_restore` picks, and renames no shared one.
   claim before Snapshot.part_to_restore(_, _, today) {
     last Tables.today returned found and identical(found, today)
   }
 
   claim before Tables.set_edition(_, id, _) {
-    last Snapshot.part_to_restore returned ids and ids.has(id)
+    last Snapshot.part_to_restore returned part and part.restored.has(id)
   }
 
   claim before Collector.set_link(_, from, _, _) {
-    last Snapshot.part_to_restore returned ids and (from == root or ids.has(from))
+    last Snapshot.part_to_restore returned part and (from == root or part.restored.has(from))
   }
 
   claim before Tables.set_kind(_, id, kind) {
     kind is :screen and last Snapshot.part_to_restore(_, chosen, _) returned _ and id == chosen
+  }
+
+  claim before Tables.set_name(_, id, _) {
+    last Snapshot.part_to_restore returned part and not part.shared_objects.has(id)
   }
 
   claim Tables.set_contents never called
@@ -93,11 +103,30 @@ pub fn Store.restore_screen(edit self, version: Str, name: Str) {
   if not saved.records.has(screen) { fail Refusal.not_in_version(name, version) }
   if current is some(id) and id != screen { fail Refusal.ambiguous(name, version, @name(screen)) }
   if saved.records[screen].kind is not :screen { fail Refusal.not_a_saved_screen(name, version) }
-  for id in saved.part_to_restore(screen, @tables.today()) {
-    @restore_object(id, saved.records[id])
+  part = saved.part_to_restore(screen, @tables.today())
+  for id in part.restored { @restore_object(id, saved.records[id]) }
+  @set_kind(screen, :screen)
+  @restore_names(named.former_names.filter((id, _) => part.restored.has(id)), part.shared_objects)
+}
+
+// Names mean nothing to the collector, so even garbage can give way.
+fn Store.restore_names(edit self, saved: Names, shared_objects: Set<Id>) -> List<Displaced> {
+  claim before Tables.set_name(_, id, given) {
+    last naming.after_restore returned names and names.get(id) == given
   }
 
-  @set_kind(screen, :screen)
+  if saved.is_empty() { return [] }
+  today = Map.of(@tables.ids(), id => (id, @name(id)))
+  names = naming.after_restore(today, saved, shared_objects)
+  var displaced = List<Displaced>()
+  for id, name in today {
+    new_name = names[id]
+    if new_name == name { continue }
+    @tables.set_name(id, new_name)
+    if saved.get(id) != new_name { displaced.push(Displaced { name, new_name }) }
+  }
+
+  displaced
 }
 
 // Gives the object its recorded contents and outgoing links.
