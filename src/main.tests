@@ -196,11 +196,23 @@ test "a batch can have every kind of edit, comments and quoted names" with scena
   with_sample(() => {
     _ = ok(
       "apply",
-      "# A new screen\r\nadd screen 'Sign in'\n\nmove button card \"Sign in\"  # now\n"
+      "# A new screen\r\nadd screen 'Sign in'\n\nmove button card \"Sign in\"\n \t# That's it\n"
         + "unlink button blue\nretire home\nlink button home\nadd style red#1 button",
     )
     expect ok("show button") == "component button\n  -> home\n  -> 'red#1'\n  <- 'Sign in'\n"
     expect ok("why home") == "home is kept: screen 'Sign in' -> button -> home\n"
+  })
+}
+
+test "a # that doesn't begin its line is an ordinary character" with scenarios {
+  with_sample(() => {
+    for line in ["rename card Button #2", "add component Frame #12 home", "link home blue # now"] {
+      expect_refusal("apply", "line 1: it isn't an edit", line)
+    }
+
+    expect_refusal("apply", "line 1: there's no object named '#new'", "add style red #new")
+    _ = ok("apply", "add style #ff0000 home")
+    expect ok("show home") == "screen home\n  -> '#ff0000'\n"
   })
 }
 
@@ -1323,5 +1335,31 @@ test "of two commands at once that want the same name, only one gets it" with sc
     other = each("rename blue knob", "add style knob home", "rename button dial")
     scenarios.check_concurrent("db rename button knob", "db {other}", reads: reads)
     expect ok("list").count(" knob\n") <= 1
+  })
+}
+
+test "the ticket's example restores a screen and then a version, with contested names"
+    with scenarios {
+  with_store(() => {
+    _ = ok(
+      "apply",
+      "add screen home\nadd screen draft\n  # The styles\nadd style light home\n"
+        + "add style dark home\nadd style #ff0000 draft\n",
+    )
+    _ = ok("save v1")
+    _ = ok(
+      "apply",
+      "rename light spare\nrename dark light\nrename spare dark\nrename home old-home\n"
+        + "rename draft home\nrename #ff0000 red\nadd style #ff0000 home\nadd style #ff0000-2 home\n",
+    )
+    expect_refusal(
+      "restore v1 home",
+      "home is another object today: the one in version v1 is now named old-home",
+    )
+    expect ok("restore v1 old-home") == "renamed old-home to home-2\n"
+    expect ok("restore v1") == "renamed '#ff0000' to '#ff0000-3'\n"
+    expect ok("list")
+      == "screen home\nscreen draft\nstyle light\nstyle dark\n"
+        + "style '#ff0000'\nstyle '#ff0000-3'\nstyle '#ff0000-2'\n"
   })
 }
