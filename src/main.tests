@@ -2,6 +2,7 @@
 import bytes
 import crc
 import random
+import shlex
 import sim
 import tasks
 import server/scenarios { CommandResult, read_file_bytes, run_command, write_file }
@@ -213,6 +214,29 @@ test "a # that doesn't begin its line is an ordinary character" with scenarios {
     expect_refusal("apply", "line 1: there's no object named '#new'", "add style red #new")
     _ = ok("apply", "add style #ff0000 home")
     expect ok("show home") == "screen home\n  -> '#ff0000'\n"
+  })
+}
+
+// A shell would give most of these a meaning.
+const odd_characters: List<Text> = ["a", "#", "#", ";", "&", "|", ">", "(", "$", "*", "~", "!", "é"]
+
+test "a line of a batch does what a command with the same words does" (seed: u32) with scenarios {
+  with_store(() => {
+    var rng = random.new(seed)
+    expect run_command("other init").exit_code == 0
+    for _ in 0..30 {
+      verb = ["add screen", "add style", "rename", "link", "retire"][rng.below(5)]
+      names = List.filled_by(1 + rng.below(3), _ => {
+        List
+          .filled_by(1 + rng.below(2), _ => odd_characters[rng.below(odd_characters.size)])
+          .join("")
+      })
+
+      batch = run_command("db apply", input: "{verb} {names.join(" ")}")
+      command = run_command("other {verb} {shlex.join(names.map(name => name[..]))}")
+      expect (batch.exit_code == 0) == (command.exit_code == 0)
+      expect pages_file() == read_file_bytes("other/pages")
+    }
   })
 }
 
