@@ -40,7 +40,8 @@ An object is *in use* if a screen, or an object that a version holds, reaches it
 - Garbage that gives way to a restored name is still freed, under its new one.
 - Versions' names follow the same rules, but are a separate set. `drop` frees one.
 - Names are printed as a shell would need them quoted. `apply` reads them the same way, and skips
-  blank lines and `#` comments.
+  blank lines and comments. A comment is a whole line whose first character, other than ASCII blanks,
+  is `#`. Anywhere else, `#` is an ordinary character.
 - One object has at most one link to another, and may link to itself or to a screen. Adding a link
   that's there does nothing. Removing or moving one that isn't there is refused.
 - `add style x x` is accepted, and makes an object that links only to itself.

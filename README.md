@@ -44,7 +44,7 @@ Each is run as `designgc STORE COMMAND`, where STORE is a folder.
 | `move NAME FROM TO` | Replaces FROM's link to NAME with one from TO |
 | `retire SCREEN` | Turns a screen into an ordinary component |
 | `rename OLD NEW` | Gives an object a name that no other has. It keeps its kind, contents and links |
-| `apply` | Makes the edits on standard input, one on each line, or none of them |
+| `apply` | Makes the edits on standard input, one on each line, or none of them. A line that begins with `#` is a comment |
 | `put NAME`, `get NAME` | Replaces an object's contents with standard input, or prints them |
 | `start` | Starts a collection |
 | `step [--work N]` | Does up to N units of its work, 1,000 by default. A unit deals with one link, one object or 1,000 bytes of contents |

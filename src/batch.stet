@@ -18,13 +18,13 @@ fn parse(words: [Str]) -> Edit? {
   }
 }
 
-// Blank lines and comments, which begin with #, are skipped.
+// Blank lines and comments are skipped. A comment is a whole line, so a name may begin with #.
 pub fn apply(edit design: Store, input: [u8]) {
   for index, line in input.lines() {
     number = index + 1
     text = line.utf8() else fail BadLine { number, message: "it isn't UTF-8" }
-    words = shlex.split(text, skip_comments: true)
-      else fail BadLine { number, message: "a quote is left open" }
+    if text.trim_start().starts_with("#") { continue }
+    words = shlex.split(text) else fail BadLine { number, message: "a quote is left open" }
     if words.is_empty() { continue }
     change = parse(words.map(word => word[..]))
       else fail BadLine { number, message: "it isn't an edit" }
