@@ -104,3 +104,31 @@ test "ten renames of a shared style search no more than one link to it does" {
   renames = List.filled_by(10, at => Edit.rename("s{at}", "s{at + 1}"))
   expect links_searched("renamed", renames) <= links_searched("linked", [:link("s0", "s0")])
 }
+
+// Returns how many pages it takes to read and drop a version that holds none of the layers.
+fn pages_read_for_old_version(folder: Path, is_renamed: Bool) -> Int {
+  tables.create(folder)
+  change(folder, (edit design) => {
+    design.apply(:add(:screen, "home", none))
+    design.save("old")
+    names = List.filled_by(300, at => "{at},".repeat(200))
+    for name in names { design.apply(:add(:component, name, "home")) }
+    design.save("new")
+    if is_renamed {
+      for name in names { design.apply(:rename(name, "{name}!")) }
+    }
+  })
+
+  before = Disk.read_at.calls.size
+  change(folder, (edit design) => {
+    _ = design.objects("old")
+    design.drop("old")
+  })
+
+  Disk.read_at.calls.size - before
+}
+
+test "renames cost a version that doesn't hold them next to nothing" {
+  expect pages_read_for_old_version("renamed", true)
+    <= pages_read_for_old_version("plain", false) + 5
+}

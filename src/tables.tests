@@ -273,3 +273,60 @@ test "check finds versions that disagree with the rest" {
 
   expect tables.check() fails Damaged { what: mistake.what }
 }
+
+// Objects 1 to 9 have names of over 100 bytes.
+fn tables_with_long_names() -> Tables {
+  var tables = new_tables()
+  with Graph = edit tables {
+    for id in 1..=9 {
+      Graph.add_object(id, Object { kind: :screen, name: "{id}".repeat(150) })
+      Graph.add_link(root, id)
+    }
+  }
+
+  tables
+}
+
+fn Tables.room_for_former_names(edit self) -> Int {
+  @keys(:former_names).map(key => @get(:former_names, key)?.size else 0).sum()
+}
+
+test "versions keep their names in no more room than the renames replaced, and give it back" (
+  seed: u32,
+) {
+  var tables = tables_with_long_names(), rng = random.new(seed)
+  var saved_names = Map<Text, Map<Id, Text>>(), replaced = 0
+  for turn in 0..120 {
+    match rng.below(5) {
+      0 | 1 => {
+        snapshot = tables.today().only(Set.of(tables.ids().filter(_ => rng.below(3) > 0)))
+        tables.add_version("v{turn}", snapshot)
+        saved_names["v{turn}"] = Map.of(snapshot.records.keys(), id => (id, tables.object(id).name))
+      }
+      2 => {
+        // Half of the time it's the newest, whose place the next one takes.
+        versions = tables.versions()
+        version =
+          (if rng.below(2) == 0 { versions.last() } else { rng.choice(versions) }) else continue
+        _ = tables.remove_version(version)
+      }
+      else => {
+        id = 1 + rng.below(9)
+        replaced += tables.object(id).name.size
+        tables.set_name(id, "{turn},".repeat(50 + rng.below(400)))
+      }
+    }
+
+    expect tables.room_for_former_names() <= replaced * 11 / 10
+    for version in tables.versions() {
+      former = tables.names_in(version, tables.recorded(version))
+      for id, name in saved_names[version.name] {
+        expect (former.get(id) else tables.object(id).name) == name
+      }
+    }
+  }
+
+  tables.check()
+  for version in tables.versions() { _ = tables.remove_version(version) }
+  expect tables.room_for_former_names() == 0
+}
