@@ -71,6 +71,10 @@ An object is *in use* if a screen, or an object that a version holds, reaches it
 - An earlier build's store is still read, with any versions. If that build didn't number its
   commits, the store's first change, even a step, also does all that `check` does, and isn't made if
   that finds damage. Such builds refuse any store that this one has made or changed.
-- Builds without versions refuse a store from its first `save` on, and builds without `rename` from
-  the first rename of an object that a version holds, even once the versions are dropped. They say
+- Builds without versions refuse a store from its first `save` on, and all earlier builds from this
+  one's first rename of an object that a version holds, even once the versions are dropped. They say
   that the collector's state can't be read.
+- An earlier build kept a former name for each version. A store with such names still reads them, as
+  slowly as that build did, until a `save` or a `drop` of a version that holds their objects converts
+  them. That one command is slow too. That build refuses such a store after any `save` or `drop`.
+- The time and room that renames cost don't multiply by the number of versions.

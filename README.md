@@ -101,8 +101,9 @@ It's 3 if a file can't be used or is damaged. The change may then have been save
   a new edition beside any that are held, and `restore` only switches between them. `drop` frees
   those that only its version held. Small ones share pages, so their room goes to their neighbors.
 - Links and versions refer to objects by number, so a rename rewrites none of them. If the object is
-  held, its former name is kept for each version until that's dropped. During marking, a rename
-  marks its object as a link would.
+  held, its former name is kept once, for all the versions that there are, and `drop` and `--in` look
+  only at the names of their own version's objects. During marking, a rename marks its object as a
+  link would.
 
 On a million objects with 2.7 million random links, a 99 MB file, an edit or a `why` took a few
 milliseconds, and a whole collection took 73 s in 11 MB of memory. Importing them with one `apply`
@@ -113,7 +114,8 @@ took 6.5 MB. With twenty versions, an edit or a step still took a few millisecon
 whole version, in 60 ms, and `why` of an object that no screen reaches may read each one.
 
 With twenty versions, renaming a style that 200,000 layers use took 4 ms, as a link to it did.
-Renaming every layer in one `apply` took 3 s and 73 MB of the file, and `--in` then took 0.3 s.
+With 365 versions of 20,000 layers, renaming every layer in one `apply` took 0.4 s and 0.6 MB of the
+file. A `drop` then took 0.07 s, up from 0.04 s, and `--in` took 0.04 s.
 
 ## What's proved, and what's tested
 **The collector.** These are proved of its own code, for any mix of link edits, new objects and
@@ -171,7 +173,7 @@ That those find the right object and store the right bytes is only tested.
   is the kind that an edit of a link does first, as above. A rename can also write the collector's
   saved state again, and that this leaves it the same is only tested.
 - A version keeps the names that it was saved with. What's proved is that recording an object's
-  former name never replaces one that the version has already. That former names are saved, read and
+  former name never replaces or hides one that's kept already. That former names are saved, read and
   dropped at the right times is only tested.
 
 *Steps and commits*
@@ -202,6 +204,8 @@ happens to be at the same number.
   mixes of them are compared with a model of the spec, on tables whose pages split and are freed.
 - A version reads and restores as it was saved, whatever is done or renamed since, and `why` names
   the oldest. Unchanged contents are stored once, and a dropped version's room is used again.
+- A former name is stored once, and costs next to nothing to a version that doesn't hold its object.
+  Those that an earlier build kept for each version are all still read.
 - Once edits stop, a collection takes at most about two units for each object and link, and one for
   each 1,000 bytes that it frees.
 - `why`'s chain is a shortest one, and the search for it ends.
@@ -210,9 +214,10 @@ happens to be at the same number.
 - The ledger notices any mix of two commits' pages, and a full cache loses no change.
 - A journal beside the pages of another time is reported, or else loses no change.
 - A batch's searches cover the design only a few times in all.
-- Builds without versions refuse a store that has had one, and builds without `rename` refuse one in
-  which a held object has been renamed. Those from before commits were numbered refuse any that this
-  one has written.
+- Builds without versions refuse a store that has had one, and all earlier builds refuse one in
+  which this one has renamed a held object. Those from before commits were numbered refuse any that
+  this one has written.
 
 test/versions.sh keeps twenty versions of 200,000 objects, and test/rename.sh renames 100,000 layers
-and their style. slow/million.sh runs the largest test, on a million objects.
+and their style. test/former-names.sh renames as many beside 365 versions. slow/million.sh runs the
+largest test, on a million objects.

@@ -1331,9 +1331,74 @@ test "an earlier build's version keeps its names, and that build then refuses th
     expect would_build_before_renames_open()
     _ = ok("rename card tile")
     expect not would_build_before_renames_open() and not would_unversioned_build_open()
+    expect not would_build_with_names_by_version_open()
     expect ok("list --in v1") == live_objects
     expect ok("get card --in v1") == "rounded" and ok("get tile") == "rounded"
     expect ok("collect") == "freed 2; collection 1 is finished\n"
+  })
+}
+
+// By the last build that kept a former name for each version. Today's objects are the retired
+// screen a1, and its styles b2 and c3.
+const store_with_names_by_version: [u8] = embed "golden/names-by-version.pages"
+
+fn names_in_that_store() -> Map<Text, Text> {
+  Map.of_pairs([
+    ("v1", "screen a1\nstyle b1\n"),
+    ("v2", "screen a1\nstyle b1\n"),
+    ("v3", "screen a2\nstyle b1\nstyle c1\n"),
+    ("v4", "screen a3\nstyle b2\nstyle c2\n"),
+    ("empty", ""),
+  ])
+}
+
+// That build skips its own name for the format, which depends on the tables that it knows.
+fn would_build_with_names_by_version_open() -> Bool {
+  :node(node) = stored_page(7) else panic("a table's root is a node")
+  node.value(0).starts_with("designgc 4") or would_build_before_renames_open()
+}
+
+test "an earlier build's former names last through any renames, saves, restores and drops" (
+  seed: u32,
+) with scenarios {
+  set_time_limit(120s)
+  with_store(() => {
+    write_file("db/pages", store_with_names_by_version)
+    expect would_build_with_names_by_version_open()
+    var listings = names_in_that_store(), rng = random.new(seed)
+    for turn in 0..15 {
+      for version, listing in listings { expect ok("list --in {version}") == listing }
+      expect ok("check") == "ok\n"
+
+      version = copy (rng.choice(listings.keys()) else break)
+      today = ok("list")
+      match rng.below(6) {
+        0 | 1 => {
+          _ = ok("drop {version}")
+          listings.retain((other, _) => other != version)
+          expect not would_build_with_names_by_version_open()
+        }
+        2 => {
+          _ = ok("save w{turn}")
+          listings["w{turn}"] = ok("list --in w{turn}")
+          expect today.starts_with(listings["w{turn}"])
+        }
+        3 => {
+          _ = ok("restore {version}")
+          expect ok("list").starts_with(listings[version])
+        }
+        else => _ = ok("rename {today.lines()[rng.below(3)].cut(' ').1 else ""} n{turn}")
+      }
+    }
+  })
+}
+
+test "whatever fails, an earlier build's former names are kept through a drop" with scenarios {
+  set_time_limit(120s)
+  with_store(() => {
+    write_file("db/pages", store_with_names_by_version)
+    listings = names_in_that_store().keys().map(version => "db list --in {version}")
+    scenarios.check_all_or_nothing("db drop v3", reads: listings + ["db check"])
   })
 }
 

@@ -14,19 +14,20 @@ import ./tree
 
 // The tables with no fixed root are made when they're first needed. The state's table then has the
 // key (the table's position here, its root), so these rows have to keep their order.
-table Table    | fixed_root: Number? {
-  objects      | 1     // (id, piece) has a piece of the object's kind and name
-  names        | 2     // (the name's hash, id)
-  links        | 3     // (from, to)
-  backlinks    | 4     // (to, from)
-  marks        | 5     // (id / marks_per_entry, 0) has a bit for each of those ids
-  work         | 6     // (id, next target)
-  state        | 7     // (0, piece) has a piece of the format's name and the collector's state
-  contents     | 8     // (id, piece) has a piece of an edition of the object's contents
-  versions     | none  // (0, piece) has a piece of the catalog, and (number, piece) of a snapshot
-  holds        | none  // (id, edition) has the number of versions that hold that edition
-  editions     | none  // (id, edition) is today's edition, unless that's 0
-  former_names | none  // (id, piece) has a piece of the names that versions have for the object
+table Table        | fixed_root: Number? {
+  objects          | 1  // (id, piece) has a piece of the object's kind and name
+  names            | 2  // (the name's hash, id)
+  links            | 3  // (from, to)
+  backlinks        | 4  // (to, from)
+  marks            | 5  // (id / marks_per_entry, 0) has a bit for each of those ids
+  work             | 6  // (id, next target)
+  state            | 7  // (0, piece) has a piece of the format's name and the collector's state
+  contents         | 8  // (id, piece) has a piece of an edition of the object's contents
+  versions         | none  // (0, piece) has a piece of the catalog, and (number, piece) of a snapshot
+  holds            | none  // (id, edition) has the number of versions that hold that edition
+  editions         | none  // (id, edition) is today's edition, unless that's 0
+  names_by_version | none  // (id, piece) has a piece of the former names that an earlier build kept
+  former_names     | none  // (id, piece) has a piece of a name that versions have for the object
 }
 
 const marks_per_entry = 512
@@ -39,8 +40,10 @@ const format = "designgc 2"
 // free what a version holds.
 const format_with_versions = "designgc 3"
 
-// And it gets this with its first former name, which earlier builds would leave out of a version.
-const format_with_former_names = "designgc 4"
+// A store has one of these once it has a table of former names, which the builds from before that
+// table would leave out of a version.
+const format_with_names_by_version = "designgc 4"
+const format_with_former_names = "designgc 5"
 
 pub type Tables {
   pager: Pager,
@@ -120,7 +123,7 @@ fn Tables.clear_row(edit self, table: Table, row: Size) {
 }
 
 // Bytes of any length are kept as a run of numbered pieces. A row has one run, but for contents,
-// where each edition has its own. A run has room for 4 TB.
+// where each edition has its own, and former names, where each name has. A run has room for 4 TB.
 const pieces_per_run = 1 << 32
 
 fn Tables.write_pieces(edit self, table: Table, row: Size, bytes: [u8], run: Size = 0) {
@@ -146,7 +149,12 @@ fn Tables.read_pieces(edit self, table: Table, row: Size, run: Size = 0) -> List
 
 fn Tables.format(edit self) -> Text {
   if @root_of(:versions) is none { return format }
-  if @root_of(:former_names) is none { format_with_versions } else { format_with_former_names }
+  if @root_of(:former_names) is not none { return format_with_former_names }
+  if @root_of(:names_by_version) is none {
+    format_with_versions
+  } else {
+    format_with_names_by_version
+  }
 }
 
 // The bytes are empty in a new store.
@@ -188,10 +196,12 @@ pub fn Tables.set_kind(edit self, id: Id, kind: Kind) {
   @write_object(id, Object { ..@object(id), kind })
 }
 
-// The entry has to do with this object's name, or else it's the state, which has the format.
+// The entry has to do with this object's name, or else it has the format or the newest version's
+// number.
 spec fn is_about_name(table: Table, key: Key, id: Id) -> Bool {
   match table {
-    :objects | :former_names => key.0 == id
+    :objects => key.0 == id
+    :former_names => key.0 == id or key.0 == root
     :names => key.1 == id
     :state => true
     else => false

@@ -219,21 +219,34 @@ test "an object that's on the work list twice is reported" {
   expect tables.plain_graph() fails Damaged { what: "object 1 is on the work list twice" }
 }
 
-table VersionMistake | what: Str {
-  lost_catalog       | "the list of versions can't be read"
-  unlisted           | "the list of versions is wrong"
-  same_name          | "the list of versions is wrong"
-  torn_snapshot      | "a version can't be read"
-  lost_record        | "a version has lost an object"
-  freed_object       | "a version has lost an object"
-  wrong_count        | "the counts of what versions hold are wrong"
-  lost_count         | "the counts of what versions hold are wrong"
-  unprotected        | "the list of screens and held objects is wrong"
-  two_editions       | "the list of today's contents is wrong"
-  stray_edition      | "some contents are neither today's nor a version's"
-  torn_names         | "object 1's former names can't be read"
-  name_of_no_version | "a former name belongs to no version"
-  name_of_no_object  | "a former name belongs to no version"
+table VersionMistake     | what: Str {
+  lost_catalog           | "the list of versions can't be read"
+  unlisted               | "the list of versions is wrong"
+  same_name              | "the list of versions is wrong"
+  torn_snapshot          | "a version can't be read"
+  lost_record            | "a version has lost an object"
+  freed_object           | "a version has lost an object"
+  wrong_count            | "the counts of what versions hold are wrong"
+  lost_count             | "the counts of what versions hold are wrong"
+  unprotected            | "the list of screens and held objects is wrong"
+  two_editions           | "the list of today's contents is wrong"
+  stray_edition          | "some contents are neither today's nor a version's"
+  torn_names             | "object 1's former names can't be read"
+  name_of_no_version     | "a former name belongs to no version"
+  name_of_no_object      | "a former name belongs to no version"
+  number_in_use          | "the list of versions is wrong"
+  torn_old_names         | "object 1's former names can't be read"
+  old_name_of_no_version | "a former name belongs to no version"
+  old_name_of_no_object  | "a former name belongs to no version"
+}
+
+fn Tables.write_old_names(edit self, id: Id, row: [u8]) {
+  @make_tables([:names_by_version])
+  @write_pieces(:names_by_version, id, row)
+}
+
+fn old_name_in(number: Size) -> List<u8> {
+  bytes.encode(FormerNames { by_version: Map.of_pairs([(number, "home")]) })
 }
 
 test "check finds versions that disagree with the rest" {
@@ -265,10 +278,13 @@ test "check finds versions that disagree with the rest" {
     :unprotected => with Graph = edit tables { Graph.remove_link(root, 2) }
     :two_editions => tables.add_key(:editions, (1, 2))
     :stray_edition => tables.write_pieces(:contents, 2, "x", 1)
-    :torn_names => tables.write_pieces(:former_names, 1, "x")
-    :name_of_no_version =>
-      tables.set_former_names(1, FormerNames { by_version: Map.of_pairs([(2, "home")]) })
+    :torn_names => tables.write_pieces(:former_names, 1, [0xff], 1)
+    :name_of_no_version => tables.write_pieces(:former_names, 1, "home", 2)
     :name_of_no_object => tables.keep_name(3, "gone")
+    :number_in_use => tables.add_key(:former_names, (root, 0))
+    :torn_old_names => tables.write_old_names(1, "x")
+    :old_name_of_no_version => tables.write_old_names(1, old_name_in(2))
+    :old_name_of_no_object => tables.write_old_names(3, old_name_in(1))
   }
 
   expect tables.check() fails Damaged { what: mistake.what }

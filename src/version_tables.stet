@@ -44,8 +44,9 @@ pub fn Tables.today(edit self) -> Snapshot {
 
 pub fn Tables.add_version(edit self, name: Str, saved: Snapshot) {
   earlier = @versions()
+  @convert_names(saved)
+  number = @take_version_number()
   if @root_of(:versions) is none { @make_tables([:versions, :holds, :editions]) }
-  number = (earlier.last()?.number else catalog_row) + 1
   version = Version { number, name, screens: saved.screens().size, objects: saved.records.size }
   @set_versions(earlier + [version])
   @write_pieces(:versions, number, bytes.encode(saved))
@@ -55,10 +56,11 @@ pub fn Tables.add_version(edit self, name: Str, saved: Snapshot) {
 // Returns the objects that it held.
 pub fn Tables.remove_version(edit self, version: Version) -> List<Id> {
   saved = @recorded(version)
+  @convert_names(saved)
   @set_versions(@versions().filter(other => other != version))
   @clear_row(:versions, version.number)
   for id, record in saved.records { @let_go(id, record.edition) }
-  @forget_names(version)
+  @forget_names(version, saved)
   saved.records.keys()
 }
 
@@ -67,7 +69,7 @@ fn Tables.check_versions(edit self, stored: Set<Id>) {
   rows = Set.of(@keys(:versions).map(key => key.0)).keys().filter(row => row != catalog_row)
   names = Set.of(versions.map(version => version.name))
   if rows != versions.map(version => version.number) or names.size != versions.size {
-    fail Damaged { what: "the list of versions is wrong" }
+    fail wrong_catalog()
   }
 
   var counts = Map<Key, Int>()
@@ -82,6 +84,8 @@ fn Tables.check_versions(edit self, stored: Set<Id>) {
 
   if Map.of(@keys(:holds), key => (key, Int(@holds(key.0, key.1)))) != counts { fail wrong_holds() }
 }
+
+fn wrong_catalog() -> Damaged { Damaged { what: "the list of versions is wrong" } }
 
 fn is_whole(version: Version, saved: Snapshot, stored: Set<Id>) -> Bool {
   (version.screens, version.objects) == (saved.screens().size, saved.records.size)
