@@ -1452,3 +1452,26 @@ test "the ticket's example restores a screen and then a version, with contested 
         + "style '#ff0000'\nstyle '#ff0000-3'\nstyle '#ff0000-2'\n"
   })
 }
+
+fn limit_files_to(size: Int) {
+  scenarios.main_host().edit_disk(disk => { disk.max_file_size = size })
+}
+
+test "an edit that's saved says so if the store then can't grow" with scenarios {
+  with_sample(() => {
+    _ = ok("put old-menu", "y".repeat(100_000))
+    limit_files_to(pages_file().size)
+    saved = CommandResult {
+      exit_code: 3,
+      stderr: "designgc: db/pages: it's too large; the change was saved\n",
+    }
+
+    expect run_command("db put card", input: "x".repeat(20_000)) == saved
+    expect run_command("db apply", input: "rename card x\nrename blue card\nrename x blue") == saved
+
+    // Even the journal has no room for this one.
+    expect run_command("db put blue", input: "z".repeat(200_000))
+      == CommandResult { exit_code: 3, stderr: "designgc: db/journal: it's too large\n" }
+    expect ok("get blue") == "x".repeat(20_000)
+  })
+}
