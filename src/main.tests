@@ -1475,3 +1475,67 @@ test "an edit that's saved says so if the store then can't grow" with scenarios 
     expect ok("get blue") == "x".repeat(20_000)
   })
 }
+
+fn state_of_store() -> List<CommandResult> {
+  (reads + version_reads).map(read => run_command(read))
+}
+
+// Has each of the command's calls to the disk fail in turn, alone or with those that follow, and
+// compares what it says with what it did.
+fn expect_failures_to_tell(command: Str, is_one_change: Bool = true) {
+  (burst, is_power_cut) = (each(1, 2, 100), each(false, true))
+  (pages, before) = (read_file_bytes("db/pages"), state_of_store())
+  _ = ok(command, "x".repeat(6000))
+  after = state_of_store()
+  expect after != before
+
+  var passing = 0
+  loop {
+    if pages is some(file) {
+      write_file("db/pages", file)
+    } else {
+      scenarios.remove_file("db/pages")
+    }
+
+    if read_file_bytes("db/journal") is not none { scenarios.remove_file("db/journal") }
+    host = scenarios.main_host()
+    host.edit_disk(disk => { disk.failing_calls = [passing] + List.filled(burst - 1, 0) })
+    outcome = run_command("db {command}", input: "x".repeat(6000))
+    unused = host.edit_disk(disk => replace(edit disk.failing_calls, []))
+    if unused.size == burst { break }
+    if is_power_cut { scenarios.power_loss() }
+
+    state = state_of_store()
+    expect outcome.exit_code is 0 | 3
+    if outcome.exit_code == 0 {
+      expect state == after
+    } else if outcome.stderr.ends_with("; the change was saved\n") {
+      expect if is_one_change { state == after } else { state != before }
+    } else if not outcome.stderr.ends_with("; the change may have been saved\n") {
+      expect state == before and not outcome.stderr.contains("sav")
+    }
+
+    passing += 1
+  }
+
+  expect passing > 5
+}
+
+test "whatever fails, a change that doesn't mention saving wasn't made, and one that's saved was"
+    with scenarios {
+  set_time_limit(120s)
+  with_edited_version(() => expect_failures_to_tell(each(VersionChange.all).command))
+}
+
+test "whatever fails, collect mentions saving if any of its steps was saved" with scenarios {
+  set_time_limit(120s)
+  with_sample(() => {
+    if each(true, false) { _ = ok("start") }
+    _ = ok("step --work 11")
+    expect_failures_to_tell("collect --work 12", is_one_change: false)
+  })
+}
+
+test "whatever fails, init mentions saving if it made the store" with scenarios {
+  scenarios.run(main, autostart: false, () => expect_failures_to_tell("init"))
+}
