@@ -27,6 +27,7 @@ An object is *in use* if a screen, or an object that a version holds, reaches it
 11. No two objects in the store ever have the same name.
 12. A rename never changes which objects a collection frees.
 13. After a whole restore, each object that the version holds has its saved name.
+14. An edit that fails without mentioning saving hasn't been made.
 
 ## Other rules
 - A name is compared byte for byte. It can't be blank or have control characters. It's free again
@@ -63,7 +64,10 @@ An object is *in use* if a screen, or an object that a version holds, reaches it
 - `step` and `collect` print what that command freed. `status` has the whole collection's count.
 - `list` and `show` print objects in the order that they were added, with `--in` too.
 - A change stands once its journal is saved. If `pages` then can't grow, the store can be read, but
-  every change and step fails until there's room.
+  every change and step fails until there's room. Each of those still stands if its journal fits.
+- Every command that changes a store mentions saving as an edit does, even `init`, and even if all
+  that failed was printing. After a closed pipe the exit code is 141. For `collect`, "saved" is about
+  the steps that it had done. A command that's killed says nothing.
 - Only `init` makes a store, and never over an existing one. Every command needs permission to write
   to it, and waits for its turn for as long as that takes.
 - The journal gets the system's default permissions, and not those of `pages`. To keep a store

@@ -79,7 +79,9 @@ SCREEN is the screen's saved name or today's. It's refused if it names one objec
 another today.
 
 The exit code is 1 if a command is refused, which changes nothing, and 2 for a wrong command line.
-It's 3 if a file can't be used or is damaged. The change may then have been saved, but never in part.
+It's 3 if a file can't be used or is damaged. The message then ends with "the change was saved" if it
+stands, or with "the change may have been saved" if that can't be known. Otherwise nothing was
+changed. A change is never saved in part, though `collect` keeps the steps that it has done.
 
 ## How it works
 - The file `pages` has 4 KB pages with checksums. They hold B+ trees of the objects, their links in
@@ -186,6 +188,10 @@ That those find the right object and store the right bytes is only tested.
 - A change that succeeds has committed. A refused command never commits, and nor do `get`, `status`,
   `why`, `list`, `show`, `versions` and `check`. Only `init` and a commit write to a store, and
   `init` never writes over a file.
+- A commit that fails reports that the change was saved exactly when its journal was. If saving the
+  journal fails, it reports that the change may have been saved, unless it has looked and not found
+  it. Apart from `collect`, a command that fails after its commit reports the change as saved. That the look is
+  right, the message's words, and what `collect` and `init` report are only tested.
 - A command locks `pages` before it looks for a journal. If it finds one, it makes sure that a power
   cut can't take that journal away before it goes on.
 
@@ -211,6 +217,8 @@ happens to be at the same number.
 - `why`'s chain is a shortest one, and the search for it ends.
 - Edits, steps, `save`, `restore` and `drop` are whole and durable through simulated kills, power
   cuts and disk failures, and steps through real kills. Commands that run at once take turns.
+- Whichever call to the disk fails, a command that doesn't mention saving has changed nothing, and a
+  change that's said to be saved lasts through a power cut.
 - The ledger notices any mix of two commits' pages, and a full cache loses no change.
 - A journal beside the pages of another time is reported, or else loses no change.
 - A batch's searches cover the design only a few times in all.

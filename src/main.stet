@@ -6,7 +6,7 @@ import ./batch { BadLine }
 import ./collector { Collector }
 import ./graph { Kind }
 import ./page { Damaged }
-import ./pager
+import ./pager { LateFailure }
 import ./report
 import ./store { Edit, Refusal }
 import ./tables
@@ -61,12 +61,23 @@ Options is cli.Cli { store as "STORE", command as "COMMAND" }
 table Exit | code: u8 {
   refused  | 1
   failed   | 3
+  unread   | 141  // as for a command that a closed pipe has ended
 }
 
 fn apply(folder: Path, change: Edit) { store.change(folder, (edit design) => design.apply(change)) }
 
 // Output is printed once the store is closed, so a slow reader doesn't hold up other commands.
 fn print(output: [u8]) { io.with_stdout(add => add(output)) }
+
+data Unreported { error: io.Error }
+
+// Like `print`, for a command that has saved a change. That has to be said even if the reader has
+// gone, which would end `print` without a word.
+fn print_saved(output: [u8]) {
+  if not output.is_empty() {
+    io.write_stdout(output) catch error { fail Unreported { error } }
+  }
+}
 
 fn run(folder: Path, command: Command) {
   // Only `init` makes a store, and neither a question nor a refused command changes one.
@@ -76,6 +87,11 @@ fn run(folder: Path, command: Command) {
   }
 
   claim if fails Refusal(_) or fails BadLine(_) { pager.Pager.commit never called }
+
+  // Once a commit has succeeded, no failure passes for one that changed nothing.
+  claim if fails and pager.Pager.commit returned _ and command is not :collect(_) {
+    fails Unreported(_)
+  }
 
   // Only `save` and `drop` make or forget a version, and no command on versions takes a step.
   claim if command is not :save(_) { tables.Tables.add_version never called }
@@ -103,17 +119,17 @@ fn run(folder: Path, command: Command) {
     }
     :get(name, view) =>
       print(store.read(folder, (edit design) => design.contents(name, view.version)))
-    :start => print(store.change(folder, (edit design) => {
+    :start => print_saved(store.change(folder, (edit design) => {
       design.start()
       report.started(design.collector)
     }))
-    :step(pace) => print(store.change(folder, (edit design) => {
+    :step(pace) => print_saved(store.change(folder, (edit design) => {
       freed = design.step(pace.work)
       report.stepped(freed, design.collector.collections, design.collector.phase)
     }))
     :collect(pace) => {
       (number, freed) = store.collect(folder, pace.work)
-      print(report.stepped(freed, number, :idle))
+      print_saved(report.stepped(freed, number, :idle))
     }
     :status => print(store.read(folder, (edit design) => report.status(design.collector)))
     :why(name) => print(report.why(name, store.read(folder, (edit design) => design.why(name))))
@@ -123,13 +139,15 @@ fn run(folder: Path, command: Command) {
       print(store.read(folder, (edit design) => report.details(design.details(name, view.version))))
     :save(version) => store.change(folder, (edit design) => design.save(version))
     :versions => print(store.read(folder, (edit design) => report.versions(design.versions())))
-    :restore(version, screen) => print(report.displaced(store.change(folder, (edit design) => {
-      if screen is some(name) {
-        design.restore_screen(version, name)
-      } else {
-        design.restore(version)
-      }
-    })))
+    :restore(version, screen) => print_saved(
+      report.displaced(store.change(folder, (edit design) => {
+        if screen is some(name) {
+          design.restore_screen(version, name)
+        } else {
+          design.restore(version)
+        }
+      }))
+    )
     :drop(version) => store.change(folder, (edit design) => design.drop(version))
     :check => {
       store.read(folder, (edit design) => design.check())
@@ -142,14 +160,23 @@ fn stop(exit: Exit, message: Str) -> u8 {
   io.report(exit.code, "designgc: {system.unquoted_line(message)}")
 }
 
+fn with_outcome(cause: Str, is_surely_saved: Bool) -> Text {
+  "{cause}; the change {if is_surely_saved { "was" } else { "may have been" }} saved"
+}
+
 fn main() -> u8 {
   options = cli.read<Options>("designgc") catch e { return cli.report(e) }
   run(options.store.path(), options.command) catch e {
     return match e {
       Refusal(refusal) => stop(:refused, refusal.message())
       BadLine(line) => stop(:refused, "line {line.number}: {line.message}")
-      Damaged(damage) => stop(:failed, "the store is damaged: {damage.what}")
+      Damaged(damage) => stop(:failed, damage.message())
       io.Error(error) => stop(:failed, error.unquoted())
+      LateFailure(late) => stop(:failed, with_outcome(late.cause, late.is_surely_saved))
+      Unreported(lost) => stop(
+        if lost.error.reason is :closed { :unread } else { :failed },
+        with_outcome(lost.error.unquoted(), true),
+      )
     }
   }
 

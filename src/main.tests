@@ -295,7 +295,11 @@ test "damage to any page is reported, and nothing is freed because of it" with s
 
     reported = damage_report("page {number} doesn't match its checksum")
     expect run_command("db check") == reported
-    expect run_command("db collect") == reported
+
+    // It may have started the collection before it gets to that page.
+    collected = run_command("db collect")
+    saving = if pages_file() == bad { "" } else { "; the change was saved" }
+    expect collected == damage_report("page {number} doesn't match its checksum{saving}")
 
     var repaired = pages_file()
     repaired[number * page.page_size + 9] ^= 1
@@ -1491,6 +1495,9 @@ fn expect_failures_to_tell(command: Str, is_one_change: Bool = true) {
 
   var passing = 0
   loop {
+    // This settles the last run's journal, which could otherwise come back beside the earlier
+    // pages.
+    scenarios.power_loss()
     if pages is some(file) {
       write_file("db/pages", file)
     } else {

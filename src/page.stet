@@ -50,6 +50,8 @@ pub type Page = header(Header) | node(Node) | free(next: Number) | sheet(Sheet)
 // The files don't hold what this program wrote.
 pub data Damaged { what: Text }
 
+pub fn Damaged.message(self) -> Text { "the store is damaged: {@what}" }
+
 pub fn Node.new(level: u8) -> Node { Node { level } }
 
 pub fn Node.count(self) -> Size { @starts.size }

@@ -31,6 +31,34 @@ pub type Pager {
 fn pages_path(folder: Path) -> Path { "{folder}/pages" }
 fn journal_path(folder: Path) -> Path { "{folder}/journal" }
 
+// A failure that came too late to stop a change. Any other leaves the store as it was.
+pub data LateFailure { cause: Text, is_surely_saved: Bool }
+
+// Runs `work`, which comes after a change has been saved.
+pub fn after_saving<T: Owned>(work: fn() -> T fails Damaged | io.Error | LateFailure) -> T {
+  work() catch e {
+    fail match e {
+      Damaged(damage) => LateFailure { cause: damage.message(), is_surely_saved: true }
+      io.Error(error) => LateFailure { cause: error.unquoted(), is_surely_saved: true }
+      LateFailure(late) => late
+    }
+  }
+}
+
+// A save can fail once its file is in place, and then nothing shows whether that will last. So this
+// returns false only if it finds no file, or another one.
+fn may_have_saved(path: Path, bytes: [u8]) -> Bool {
+  found = io.read(path, max_bytes: bytes.size) catch e {
+    return e.reason is not :missing | :too_large
+  }
+
+  found == bytes
+}
+
+fn unsure(error: io.Error) -> LateFailure {
+  LateFailure { cause: error.unquoted(), is_surely_saved: false }
+}
+
 // Makes a store whose pages from 1 up are `roots`. It fails if there's one already.
 pub fn create(folder: Path, roots: [Node]) {
   // It never writes over a file.
@@ -47,7 +75,11 @@ pub fn create(folder: Path, roots: [Node]) {
   seal = Seal { number: last, checksum: page.stored_checksum(ledger) }
   header = page.encode(0, :header(Header { page_count: last + 1, first_free: 0, ledger: seal }))
   io.make_folders(folder)
-  io.save_new(pages_path(folder), header + leaves.join([]) + ledger)
+  contents = header + leaves.join([]) + ledger
+  io.save_new(pages_path(folder), contents) catch e {
+    if e.reason is not :exists and may_have_saved(pages_path(folder), contents) { fail unsure(e) }
+    fail e
+  }
 }
 
 // Waits for its turn, and has the store to itself until the Pager is dropped.
@@ -217,6 +249,13 @@ pub fn Pager.commit(take self) {
   // A commit that succeeds has done all that.
   claim if succeeds and not @changed.is_empty() { io.save returned _ and io.File.sync returned _ }
 
+  // A failure says that the change is saved exactly when the journal is. If it says nothing, the
+  // journal was never written, or was looked for and wasn't there.
+  claim (fails LateFailure { is_surely_saved: true, .. }) == (fails and io.save returned _)
+  claim if fails and not fails LateFailure(_) {
+    after io.save(path, bytes, _) failed _ { may_have_saved(path, bytes) returned false }
+  }
+
   if @changed.is_empty() { return }
 
   @update_ledger()
@@ -225,8 +264,15 @@ pub fn Pager.commit(take self) {
 
   // This takes the place of any journal that `open` found, whose pages are among the changed ones.
   journal = encode_journal(@settled_count, @settled_commit else header.commit, @changed)
-  io.save(journal_path(@folder), journal)
+  io.save(journal_path(@folder), journal) catch e {
+    if may_have_saved(journal_path(@folder), journal) { fail unsure(e) }
+    fail e
+  }
 
+  after_saving(() => @write_in_place(journal))
+}
+
+fn Pager.write_in_place(self, journal: [u8]) {
   // After a failed sync, blocks that were new to the file can't be trusted even if they're written
   // again. The journal has all such pages, so they're cut off first.
   if @file.size() > @settled_count * page_size { @file.resize(@settled_count * page_size) }

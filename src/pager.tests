@@ -124,7 +124,9 @@ fn backups_through_faults(seed: u32) -> List<Backup> {
     {
       change(level)
       done = level
-    } catch io.Error(_) {}
+    } catch e {
+      expect e is io.Error(_) | LateFailure(_)
+    }
 
     Fs.failing_changes = []
     if rng.below(3) == 0 { Disk.restart(rng.below(10)) }

@@ -58,8 +58,8 @@ pub fn Refusal.message(self) -> Text {
   }
 }
 
-// Runs `work` as one transaction, with no other command on the store. If it fails, nothing is
-// saved.
+// Runs `work` as one transaction, with no other command on the store. If that fails, nothing is
+// saved, unless the failure is a `LateFailure`.
 pub fn change<T: Owned, E>(folder: Path, work: fn(edit Store) -> T fails E) -> T {
   claim if succeeds { Pager.commit returned _ }
 
@@ -251,20 +251,31 @@ pub fn Store.step(edit self, units: Int) -> Int {
 // this call freed. Each step is its own transaction, so other commands run in between. They may
 // even finish this collection and start the next, which is then left alone.
 pub fn collect(folder: Path, units: Int) -> (Size, Int) {
-  number = change(folder, (edit store) => {
-    if not store.collector.is_running() { store.start() }
-    store.collector.collections
+  (number, is_new) = change(folder, (edit store) => {
+    was_idle = not store.collector.is_running()
+    if was_idle { store.start() }
+    (store.collector.collections, was_idle)
   })
 
-  var freed = 0
+  var freed = 0, has_saved = is_new
   loop {
-    stepped = change(folder, (edit store) => {
-      is_ours = store.collector.is_running() and store.collector.collections == number
-      if is_ours { some(store.step(units)) } else { none }
-    })
+    stepped = if has_saved {
+      pager.after_saving(() => step_collection(folder, number, units))
+    } else {
+      step_collection(folder, number, units)
+    }
 
     freed += stepped else return (number, freed)
+    has_saved = true
   }
+}
+
+// Returns none if that collection has ended.
+fn step_collection(folder: Path, number: Size, units: Int) -> Int? {
+  change(folder, (edit store) => {
+    is_ours = store.collector.is_running() and store.collector.collections == number
+    if is_ours { some(store.step(units)) } else { none }
+  })
 }
 
 // Lists of objects are in the order that they were added.
