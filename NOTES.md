@@ -41,8 +41,8 @@ An object is *in use* if a screen, or an object that a version holds, reaches it
 - Garbage that gives way to a restored name is still freed, under its new one.
 - Versions' names follow the same rules, but are a separate set. `drop` frees one.
 - Names are printed as a shell would need them quoted. `apply` reads them the same way, and skips
-  blank lines and comments. A comment is a whole line whose first character, other than ASCII blanks,
-  is `#`. Anywhere else, `#` is an ordinary character.
+  blank lines and comments. A comment is a whole line whose first character, other than ASCII
+  blanks, is `#`. Anywhere else, `#` is an ordinary character.
 - One object has at most one link to another, and may link to itself or to a screen. Adding a link
   that's there does nothing. Removing or moving one that isn't there is refused.
 - `add style x x` is accepted, and makes an object that links only to itself.
@@ -66,8 +66,8 @@ An object is *in use* if a screen, or an object that a version holds, reaches it
 - A change stands once its journal is saved. If `pages` then can't grow, the store can be read, but
   every change and step fails until there's room. Each of those still stands if its journal fits.
 - Every command that changes a store mentions saving as an edit does, even `init`, and even if all
-  that failed was printing. After a closed pipe the exit code is 141. For `collect`, "saved" is about
-  the steps that it had done. A command that's killed says nothing.
+  that failed was printing. After a closed pipe the exit code is 141. For `collect`, "saved" is
+  about the steps that it had done. A command that's killed says nothing.
 - Only `init` makes a store, and never over an existing one. Every command needs permission to write
   to it, and waits for its turn for as long as that takes.
 - The journal gets the system's default permissions, and not those of `pages`. To keep a store
@@ -79,6 +79,8 @@ An object is *in use* if a screen, or an object that a version holds, reaches it
   one's first rename of an object that a version holds, even once the versions are dropped. They say
   that the collector's state can't be read.
 - An earlier build kept a former name for each version. A store with such names still reads them, as
-  slowly as that build did, until a `save` or a `drop` of a version that holds their objects converts
-  them. That one command is slow too. That build refuses such a store after any `save` or `drop`.
-- The time and room that renames cost don't multiply by the number of versions.
+  slowly as that build did, until a `save` or a `drop` of a version that holds their objects
+  converts them. That one command is slow too. That build refuses such a store after any `save` or
+  `drop`.
+- The time and room that renames cost don't multiply by the number of versions. A store with former
+  names has room for 16 million saves in its life, dropped or not.

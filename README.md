@@ -69,18 +69,18 @@ without passing through that screen. The recorded links are followed from it as 
 object, and each other object on the way gets its recorded contents and outgoing links. The screen
 becomes a screen again if it was retired, and no other kind changes.
 
-A rename doesn't change a version, so `--in` still uses the names that it was saved with. Either kind
-of `restore` gives each object that it brings back its saved name. If an object that isn't brought
-back has that name, it gives way, unless it's shared, and then the restored one does. The one that
-gives way becomes NAME-N, with the smallest N from 2 that's free after the restore. If that changes
-its name, `restore` prints `renamed OLD to NEW`, in `list` order.
+A rename doesn't change a version, so `--in` still uses the names that it was saved with. Either
+kind of `restore` gives each object that it brings back its saved name. If an object that isn't
+brought back has that name, it gives way, unless it's shared, and then the restored one does. The
+one that gives way becomes NAME-N, with the smallest N from 2 that's free after the restore. If that
+changes its name, `restore` prints `renamed OLD to NEW`, in `list` order.
 
 SCREEN is the screen's saved name or today's. It's refused if it names one object in the version and
 another today.
 
 The exit code is 1 if a command is refused, which changes nothing, and 2 for a wrong command line.
-It's 3 if a file can't be used or is damaged. The message then ends with "the change was saved" if it
-stands, or with "the change may have been saved" if that can't be known. Otherwise nothing was
+It's 3 if a file can't be used or is damaged. The message then ends with "the change was saved" if
+it stands, or with "the change may have been saved" if that can't be known. Otherwise nothing was
 changed. A change is never saved in part, though `collect` keeps the steps that it has done.
 
 ## How it works
@@ -103,9 +103,9 @@ changed. A change is never saved in part, though `collect` keeps the steps that 
   a new edition beside any that are held, and `restore` only switches between them. `drop` frees
   those that only its version held. Small ones share pages, so their room goes to their neighbors.
 - Links and versions refer to objects by number, so a rename rewrites none of them. If the object is
-  held, its former name is kept once, for all the versions that there are, and `drop` and `--in` look
-  only at the names of their own version's objects. During marking, a rename marks its object as a
-  link would.
+  held, its former name is kept once, for all the versions that there are, and `drop` and `--in`
+  look only at the names of their own version's objects. During marking, a rename marks its object
+  as a link would.
 
 On a million objects with 2.7 million random links, a 99 MB file, an edit or a `why` took a few
 milliseconds, and a whole collection took 73 s in 11 MB of memory. Importing them with one `apply`
@@ -146,15 +146,15 @@ only tested:
 - `check` gives the audit a true copy of the store.
 
 **The commands.** The next three lists are proved of the program as it's built. Apart from the
-searches and the choice of names, they say which reads and writes a command may ask for, and in what order.
-That those find the right object and store the right bytes is only tested.
+searches and the choice of names, they say which reads and writes a command may ask for, and in what
+order. That those find the right object and store the right bytes is only tested.
 
 *Versions*
 - Restoring one screen picks the objects to bring back, and never picks or renames a shared one. It
   changes no other object's contents or outgoing links, and no kind but that screen's
-  (src/snapshot.stet). If a lookup of the name that you gave finds an object today, it starts from no
-  other. That it finds the screen by its saved name, reads today's links correctly and brings back
-  all that it should is only tested.
+  (src/snapshot.stet). If a lookup of the name that you gave finds an object today, it starts from
+  no other. That it finds the screen by its saved name, reads today's links correctly and brings
+  back all that it should is only tested.
 - The search that `save` and that restore use finds all that the links lead to, and nothing else.
   That `save` then records it all is only tested.
 - `put`, `restore` and `drop` overwrite or free contents only after reading that no version holds
@@ -167,16 +167,16 @@ That those find the right object and store the right bytes is only tested.
   a lookup has found it free. That the lookup misses no name is only tested.
 - The names that a restore chooses are unique, if today's and the version's are. Each object that's
   brought back gets its saved name unless a shared one has it, and any other keeps its name unless
-  that's wanted (src/naming.stet). A restore gives no names but those. That it reads the names
-  correctly, gives them all, picks the smallest N and prints the right lines is only tested.
+  that's one of those (src/naming.stet). A restore gives no names but those. That it reads the names
+  correctly, gives them all, forms NAME-N rightly and prints the right lines is only tested.
 - A rename keeps the object's kind, and writes no contents, no links and no other object's name or
   kind. That the new name then finds the object, and the old one doesn't, is only tested.
 - A rename doesn't change which objects a collection frees. What's proved is that its only marking
   is the kind that an edit of a link does first, as above. A rename can also write the collector's
   saved state again, and that this leaves it the same is only tested.
 - A version keeps the names that it was saved with. What's proved is that recording an object's
-  former name never replaces or hides one that's kept already. That former names are saved, read and
-  dropped at the right times is only tested.
+  former name never replaces or hides one that's kept already. That former names are saved, read,
+  converted and dropped at the right times is only tested.
 
 *Steps and commits*
 - A step does no more units than it's asked for, and no fewer unless the collection ends. A unit
@@ -190,8 +190,8 @@ That those find the right object and store the right bytes is only tested.
   `init` never writes over a file.
 - A commit that fails reports that the change was saved exactly when its journal was. If saving the
   journal fails, it reports that the change may have been saved, unless it has looked and not found
-  it. Apart from `collect`, a command that fails after its commit reports the change as saved. That the look is
-  right, the message's words, and what `collect` and `init` report are only tested.
+  it. Apart from `collect`, a command that fails after its commit reports the change as saved. That
+  the look is right, the message's words, and what `collect` and `init` report are only tested.
 - A command locks `pages` before it looks for a journal. If it finds one, it makes sure that a power
   cut can't take that journal away before it goes on.
 

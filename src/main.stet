@@ -98,7 +98,8 @@ fn run(folder: Path, command: Command) {
   claim if command is not :drop(_) { tables.Tables.remove_version never called }
   claim if command is :save(_) | :restore(_, _) | :drop(_) { Collector.advance never called }
 
-  // Nothing but `restore` gives saved names back.
+  // Nothing but `restore` gives saved names back, and it gives no name in any other way.
+  claim if command is :restore(_, _) { store.Store.rename never called }
   claim if command is not :restore(_, _) { store.Store.restore_names never called }
 
   match command {

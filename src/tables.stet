@@ -15,15 +15,15 @@ import ./tree
 // The tables with no fixed root are made when they're first needed. The state's table then has the
 // key (the table's position here, its root), so these rows have to keep their order.
 table Table        | fixed_root: Number? {
-  objects          | 1  // (id, piece) has a piece of the object's kind and name
-  names            | 2  // (the name's hash, id)
-  links            | 3  // (from, to)
-  backlinks        | 4  // (to, from)
-  marks            | 5  // (id / marks_per_entry, 0) has a bit for each of those ids
-  work             | 6  // (id, next target)
-  state            | 7  // (0, piece) has a piece of the format's name and the collector's state
-  contents         | 8  // (id, piece) has a piece of an edition of the object's contents
-  versions         | none  // (0, piece) has a piece of the catalog, and (number, piece) of a snapshot
+  objects          | 1     // (id, piece) has a piece of the object's kind and name
+  names            | 2     // (the name's hash, id)
+  links            | 3     // (from, to)
+  backlinks        | 4     // (to, from)
+  marks            | 5     // (id / marks_per_entry, 0) has a bit for each of those ids
+  work             | 6     // (id, next target)
+  state            | 7     // (0, piece) has a piece of the format's name and the collector's state
+  contents         | 8     // (id, piece) has a piece of an edition of the object's contents
+  versions         | none  // (0, piece) has a piece of the catalog, (number, piece) of a snapshot
   holds            | none  // (id, edition) has the number of versions that hold that edition
   editions         | none  // (id, edition) is today's edition, unless that's 0
   names_by_version | none  // (id, piece) has a piece of the former names that an earlier build kept

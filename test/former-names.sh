@@ -34,7 +34,8 @@ compare() {
   for command in drop_day list_last; do
     without=$(time_ten "$command" plain)
     with=$(time_ten "$command" renamed)
-    [ "$with" -le $((3 * without + 2000)) ] || fail "$command took $with ms, and $without without renames"
+    [ "$with" -le $((3 * without + 2000)) ] ||
+      fail "$command took $with ms, and $without without renames"
   done
 
   cmp plain.list renamed.list
