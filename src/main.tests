@@ -3,54 +3,16 @@ import bytes
 import crc
 import random
 import shlex
-import sim
 import tasks
 import server/scenarios { CommandResult, read_file_bytes, run_command, write_file }
 import ./collector { Collector }
-import ./drawn_commands { Session }
-
-// Runs a command on the store, expects it to succeed, and returns what it printed.
-fn ok(command: Str, input: Str = "") -> Text {
-  outcome = run_command("db {command}", input: input)
-  expect (outcome.exit_code, outcome.stderr) == (0, "")
-  outcome.stdout
+import ./end_to_end/drawn_commands { Session }
+import ./end_to_end/scenes {
+  Interrupted, VersionChange, all_objects, expect_refusal, live_objects, ok, reads, sample,
+  status_text, version_reads, with_edited_version, with_machine, with_sample, with_store,
 }
-
-fn expect_refusal(command: Str, message: Str, input: Str = "") {
-  expect run_command("db {command}", input: input)
-    == CommandResult { exit_code: 1, stderr: "designgc: {message}\n" }
-}
-
-// Two screens are in use, and two components only refer to each other and to a style.
-const sample: List<Text> = [
-  "add screen home",
-  "add screen settings",
-  "add component card settings",
-  "add component button card",
-  "add style blue button",
-  "add component old-menu",
-  "add component old-item old-menu",
-  "link old-item old-menu",
-  "link old-item blue",
-]
-
-const live_objects = "screen home\nscreen settings\ncomponent card\ncomponent button\nstyle blue\n"
-const all_objects = live_objects + "component old-menu\ncomponent old-item\n"
-
-// Whatever the scene does, it has to leave the store in order.
-fn with_store(scene: fn()) {
-  scenarios.run(main, autostart: false, () => {
-    _ = ok("init")
-    scene()
-    expect ok("check") == "ok\n"
-  })
-}
-
-fn with_sample(scene: fn()) {
-  with_store(() => {
-    _ = ok("apply", sample.join("\n"))
-    scene()
-  })
+import ./end_to_end/store_files {
+  damage_report, pages_file, put_back, stale_report, stored_page, stray_journal, write_page,
 }
 
 test "objects and links are kept from one command to the next" with scenarios {
@@ -92,11 +54,6 @@ test "a store has to be made once, and a command has to be known" with scenarios
     expect run_command("db add gadget x").exit_code == 2
     expect ok("list") == all_objects
   })
-}
-
-fn status_text(progress: Str, objects: Int, freed: Int, total: Int) -> Text {
-  "{progress}\nobjects: {objects}\nfreed by this collection: {freed}\n"
-    + "freed by all collections: {total}\n"
 }
 
 test "a collection frees what no screen reaches, and counts it" with scenarios {
@@ -277,14 +234,6 @@ test "large contents are freed over many steps, and never read in part" with sce
   })
 }
 
-fn pages_file() -> List<u8> {
-  read_file_bytes("db/pages") else panic("init makes the file")
-}
-
-fn damage_report(what: Str) -> CommandResult {
-  CommandResult { exit_code: 3, stderr: "designgc: the store is damaged: {what}\n" }
-}
-
 test "damage to any page is reported, and nothing is freed because of it" with scenarios {
   with_sample(() => {
     good = pages_file()
@@ -306,25 +255,6 @@ test "damage to any page is reported, and nothing is freed because of it" with s
     write_file("db/pages", repaired)
     expect ok("list") == all_objects
   })
-}
-
-// Replaces one page of the store, and leaves the ledger as it was.
-fn write_page(number: Int, contents: page.Page) {
-  var file = pages_file()
-  file[number * page.page_size..][..page.page_size].copy_from(page.encode(number, contents))
-  write_file("db/pages", file)
-}
-
-// Replaces one page of the store with the one in `source`.
-fn put_back(number: Int, source: [u8]) {
-  var file = pages_file()
-  (from, to) = (number * page.page_size, (number + 1) * page.page_size)
-  file[from..to].copy_from(source[from..to])
-  write_file("db/pages", file)
-}
-
-fn stale_report(number: Int) -> CommandResult {
-  damage_report("page {number} is older or newer than the rest of the store")
 }
 
 test "a page from before a step is reported, and nothing is freed because of it" with scenarios {
@@ -371,11 +301,9 @@ fn journal_of(command: Str) -> List<u8> {
   journal
 }
 
-const stray_journal = "the journal is older or newer than the pages"
-
 // A backup that's copied over an earlier one keeps any journal that the earlier one caught.
 test "a journal from an earlier backup is reported, and the newer work isn't lost" with scenarios {
-  scenarios.run(main, autostart: false, () => {
+  with_machine(() => {
     _ = ok("init")
     journal = journal_of("add screen home")
     write_file("db/journal", journal)
@@ -431,7 +359,7 @@ fn EarlierBuild.journal(self) -> List<u8> {
 }
 
 test "an earlier build's journal is finished once, and then no longer fits" with scenarios {
-  scenarios.run(main, autostart: false, () => {
+  with_machine(() => {
     build = each(EarlierBuild.all)
     write_file("db/pages", build.pages())
     write_file("db/journal", build.journal())
@@ -530,10 +458,6 @@ test "any mix of commands on a small design agrees with the model" (seed: u32) w
   })
 }
 
-fn stored_page(number: Int) -> page.Page {
-  page.decode(number, pages_file()[number * page.page_size..][..page.page_size])
-}
-
 // Says whether the table with this root has outgrown one page.
 fn has_split(root: Int) -> Bool { stored_page(root) is :node(node) and node.level > 0 }
 fn has_free_page() -> Bool { stored_page(0) is :header(header) and header.first_free != 0 }
@@ -565,19 +489,6 @@ test "any mix of commands agrees with the model while pages split and are freed"
     for _ in 0..10 { session.act(600) }
     session.collect()
   })
-}
-
-const reads: List<Text> = ["db status", "db list", "db show button", "db get card", "db check"]
-
-// `head_start` is how much of a collection is done first.
-table Interrupted | command: Str            | head_start: Int {
-  add             | "add style red button"  | 2
-  move            | "move button card home" | 2
-  retire          | "retire settings"       | 2
-  rename          | "rename blue navy"      | 2
-  put             | "put card"              | 2
-  marking         | "step --work 4"         | 2
-  sweeping        | "step --work 100"       | 13
 }
 
 test "whatever fails, an edit or a step is whole or not made" with scenarios {
@@ -643,7 +554,7 @@ fn collect_copy(file: [u8]) -> Text? {
 }
 
 test "whatever fails, a store is made whole or not at all" with scenarios {
-  scenarios.run(main, autostart: false, () => {
+  with_machine(() => {
     scenarios.check_all_or_nothing("db init", reads: ["db status", "db check"])
   })
 }
@@ -1027,36 +938,6 @@ test "versions agree with the model while their pages split and are freed" (seed
     for version in session.model.versions.keys() { session.use_version(["drop", version]) }
     session.collect()
   })
-}
-
-const version_reads: List<Text> = [
-  "db versions",
-  "db list --in v1",
-  "db get card --in v1",
-  "db show button --in v1",
-]
-
-// Version v1 is the sample. It alone needs some pages of contents, and a collection is marking.
-fn with_edited_version(scene: fn()) {
-  with_sample(() => {
-    _ = ok("put card", "y".repeat(6000))
-    _ = ok("save v1")
-    _ = ok("put card", "square")
-    _ = ok("apply", "retire settings\nunlink button blue\nadd screen promo")
-    _ = ok("start")
-    _ = ok("step --work 2")
-    scene()
-  })
-}
-
-table VersionChange | command: Str {
-  save              | "save v2"
-  restore           | "restore v1"
-  restore_screen    | "restore v1 settings"
-  drop              | "drop v1"
-  put               | "put card"
-  rename            | "rename button knob"
-  step              | "step --work 100"
 }
 
 test "whatever fails, a change to a store with versions is whole or not made" with scenarios {
@@ -1544,5 +1425,5 @@ test "whatever fails, collect mentions saving if any of its steps was saved" wit
 }
 
 test "whatever fails, init mentions saving if it made the store" with scenarios {
-  scenarios.run(main, autostart: false, () => expect_failures_to_tell("init"))
+  with_machine(() => expect_failures_to_tell("init"))
 }

@@ -2,16 +2,11 @@
 import random
 import server/scenarios { run_command }
 import ./design_model { Design }
+import ./scenes { ok }
 
 pub type Session { rng: random.Rng, pub readonly model: Design = Design {}, names_made: Int = 0 }
 
 pub fn Session.new(seed: u32) -> Session { Session { rng: random.new(seed) } }
-
-fn output_of(command: Str, input: Str = "") -> Text {
-  outcome = run_command("db {command}", input: input)
-  expect (outcome.exit_code, outcome.stderr) == (0, "")
-  outcome.stdout
-}
 
 // Runs a command that prints nothing, and expects it to be accepted or else refused.
 fn expect_verdict(is_accepted: Bool, command: Str, input: Str = "") {
@@ -97,14 +92,14 @@ pub fn Session.import_part(edit self, kind: Str, size: Int, hub_size: Int) {
 pub fn Session.start(edit self) {
   if @model.is_collecting { return expect_verdict(false, "start") }
   @model.start()
-  expect output_of("start") == "collection {@model.collections} is marking\n"
+  expect ok("start") == "collection {@model.collections} is marking\n"
 }
 
 // Runs `step` or `collect`. Only garbage may be gone afterward, and all of it once it says that
 // the collection is finished.
 fn Session.advance(edit self, command: Str) {
-  (count, some(progress)) = output_of(command).cut_text("; ") else panic("it prints two parts")
-  listing = output_of("list")
+  (count, some(progress)) = ok(command).cut_text("; ") else panic("it prints two parts")
+  listing = ok("list")
   stored = Set.of(listing.lines().map(line => Text(line.cut(' ').1 else "")))
   expect count == "freed {@model.free_all_but(stored)}"
   expect listing == @model.listing()
@@ -112,7 +107,7 @@ fn Session.advance(edit self, command: Str) {
   @model.is_collecting = not progress.ends_with("is finished\n")
   expect @model.is_collecting or @model.garbage.is_empty()
   expect progress.starts_with("collection {@model.collections} is ")
-  expect output_of("status")
+  expect ok("status")
     == "{progress}objects: {stored.size}\nfreed by this collection: {@model.freed}\nfreed by all collections: {@model.total_freed}\n"
 }
 
@@ -137,7 +132,7 @@ fn Session.put_contents(edit self, name: Str, contents: Str) {
 }
 
 fn Session.expect_reason(self, name: Str) {
-  reason = output_of("why {name}").trim_end() + ""
+  reason = ok("why {name}").trim_end() + ""
   distance = @model.distances(@model.screens()).get(name) else {
     if @model.distances(@model.held()).get(name) is some(hops) {
       return @expect_holder(name, reason, hops)
@@ -176,8 +171,8 @@ pub fn Session.inspect(self, name: Str) {
   if not @model.items.has(name) { return expect_verdict(false, "why {name}") }
   @expect_reason(name)
   if not @model.may_use(name) { return expect_verdict(false, "get {name}") }
-  expect output_of("get {name}") == @model.items[name].contents
-  shown = output_of("show {name}")
+  expect ok("get {name}") == @model.items[name].contents
+  shown = ok("show {name}")
   lines = shown.lines().filter(line => not @model.garbage.has(line.trim_prefix("  <- ")))
   expect lines.join("\n") + "\n" == @model.details(name)
 }
@@ -193,7 +188,7 @@ pub fn Session.act(edit self, most_work: Int) {
     9 | 10 => @put(@any_name())
     11 | 12 => @inspect(@any_name())
     13 => @start()
-    14 => expect output_of("check") == "ok\n"
+    14 => expect ok("check") == "ok\n"
     else => @step(1 + @rng.below(most_work))
   }
 }
@@ -201,31 +196,31 @@ pub fn Session.act(edit self, most_work: Int) {
 // Asks a version all that there is to ask about one object.
 pub fn Session.inspect_version(self, version: Str, name: Str) {
   saved = @model.in_version(version) else return expect_verdict(false, "list --in {version}")
-  expect output_of("list --in {version}") == saved.listing()
+  expect ok("list --in {version}") == saved.listing()
   if not saved.items.has(name) {
     for command in ["get", "show"] { expect_verdict(false, "{command} {name} --in {version}") }
     return
   }
 
-  expect output_of("get {name} --in {version}") == saved.items[name].contents
-  expect output_of("show {name} --in {version}") == saved.details(name)
+  expect ok("get {name} --in {version}") == saved.items[name].contents
+  expect ok("show {name} --in {version}") == saved.details(name)
 }
 
 // Runs `save`, `restore` or `drop`, which frees nothing.
 pub fn Session.use_version(edit self, words: [Text]) {
   command = words.join(" ")
   if @model.use_version(words) is some(printed) {
-    expect output_of(command) == printed
+    expect ok(command) == printed
   } else {
     expect_verdict(false, command)
   }
 
-  expect output_of("versions") == @model.catalog() and output_of("list") == @model.listing()
-  expect output_of("check") == "ok\n"
+  expect ok("versions") == @model.catalog() and ok("list") == @model.listing()
+  expect ok("check") == "ok\n"
 
   // Whatever the model says, a whole restore leaves each saved name on an object of the saved kind.
   if words.size == 2 and words[0] == "restore" and @model.versions.has(words[1]) {
-    (saved, stored) = (output_of("list --in {words[1]}"), output_of("list"))
+    (saved, stored) = (ok("list --in {words[1]}"), ok("list"))
     expect Set.of(stored.lines()).has_all(Set.of(saved.lines()))
   }
 }
