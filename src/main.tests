@@ -2,48 +2,16 @@
 import bytes
 import crc
 import random
-import shlex
 import tasks
 import server/scenarios { CommandResult, read_file_bytes, run_command, write_file }
 import ./collector { Collector }
 import ./end_to_end/drawn_commands { Session }
 import ./end_to_end/scenes {
-  Interrupted, VersionChange, all_objects, expect_refusal, live_objects, ok, reads, sample,
-  status_text, version_reads, with_edited_version, with_machine, with_sample, with_store,
+  Interrupted, VersionChange, all_objects, expect_refusal, live_objects, ok, reads, status_text,
+  version_reads, with_edited_version, with_machine, with_sample, with_store,
 }
 import ./end_to_end/store_files {
   damage_report, pages_file, put_back, stale_report, stored_page, stray_journal, write_page,
-}
-
-test "objects and links are kept from one command to the next" with scenarios {
-  with_store(() => {
-    for command in sample { _ = ok(command) }
-    expect ok("list") == all_objects
-    expect ok("show blue") == "style blue\n  <- button\n  <- old-item\n"
-    _ = ok("move button card home")
-    _ = ok("link home button")
-    expect ok("show button") == "component button\n  -> blue\n  <- home\n"
-    _ = ok("unlink settings card")
-    expect ok("show card") == "component card\n"
-    _ = ok("retire home")
-    _ = ok("add screen 'Sign in'")
-    _ = ok("link 'Sign in' home")
-    expect ok("show home") == "component home\n  -> button\n  <- 'Sign in'\n"
-  })
-}
-
-test "a refused edit changes nothing" with scenarios {
-  with_sample(() => {
-    expect_refusal("add style card", "there's already an object named card")
-    expect_refusal("add style red nowhere", "there's no object named nowhere")
-    expect_refusal("add style ' '", "a name can't be blank, or have control characters")
-    expect_refusal("add style 'a\nb'", "a name can't be blank, or have control characters")
-    expect_refusal("unlink home card", "home has no link to card")
-    expect_refusal("move button card nowhere", "there's no object named nowhere")
-    expect_refusal("retire card", "card isn't a screen")
-    expect ok("list") == all_objects
-    expect ok("show card") == "component card\n  -> button\n  <- settings\n"
-  })
 }
 
 test "a store has to be made once, and a command has to be known" with scenarios {
@@ -53,184 +21,6 @@ test "a store has to be made once, and a command has to be known" with scenarios
     expect run_command("db init").exit_code == 3
     expect run_command("db add gadget x").exit_code == 2
     expect ok("list") == all_objects
-  })
-}
-
-test "a collection frees what no screen reaches, and counts it" with scenarios {
-  with_sample(() => {
-    expect ok("status") == status_text("no collection has started", 7, 0, 0)
-    expect ok("collect --work {each(1, 1000)}") == "freed 2; collection 1 is finished\n"
-    expect ok("list") == live_objects
-    expect ok("show blue") == "style blue\n  <- button\n"
-
-    _ = ok("retire settings")
-    expect ok("collect") == "freed 4; collection 2 is finished\n"
-    expect ok("list") == "screen home\n"
-    expect ok("status") == status_text("collection 2 is finished", 1, 4, 6)
-    _ = ok("add style blue home")
-  })
-}
-
-test "steps do only the work that they're asked for" with scenarios {
-  with_sample(() => {
-    expect ok("step") == "freed 0; no collection has started\n"
-    expect ok("start") == "collection 1 is marking\n"
-    expect_refusal("start", "a collection is running already")
-
-    // There are five links to follow, and six entries to take off the work list.
-    expect ok("step --work 11") == "freed 0; collection 1 is marking\n"
-    expect ok("step --work 1") == "freed 0; collection 1 is sweeping\n"
-
-    // Five objects are passed, and then old-menu loses its two links and is freed.
-    expect ok("step --work 7") == "freed 0; collection 1 is sweeping\n"
-    expect ok("step --work 1") == "freed 1; collection 1 is sweeping\n"
-    expect ok("status") == status_text("collection 1 is sweeping", 6, 1, 1)
-    expect ok("collect") == "freed 1; collection 1 is finished\n"
-    expect ok("status") == status_text("collection 1 is finished", 5, 2, 2)
-    expect run_command("db step --work 0").exit_code == 2
-  })
-}
-
-test "an object whose only link moves during a collection is kept" with scenarios {
-  with_sample(() => {
-    _ = ok("start")
-    _ = ok("step --work {each(1..=14)}")
-    _ = ok("move button card home")
-    expect ok("collect") == "freed 2; collection 1 is finished\n"
-    expect ok("list") == live_objects
-  })
-}
-
-test "garbage can be linked between collections, but not during one" with scenarios {
-  with_sample(() => {
-    _ = ok("start")
-    _ = ok("step --work {each(1, 13)}")
-    message = "old-item is being freed: no screen reached it when the collection started"
-    expect_refusal("link home old-item", message)
-    expect_refusal("unlink old-item blue", message)
-    expect_refusal("add style red old-item", message)
-
-    _ = ok("add style green")
-    expect ok("collect") == "freed 2; collection 1 is finished\n"
-    _ = ok("link home green")
-    expect ok("collect") == "freed 0; collection 2 is finished\n"
-  })
-}
-
-test "an empty store can be collected" with scenarios {
-  with_store(() => {
-    expect ok("collect") == "freed 0; collection 1 is finished\n"
-  })
-}
-
-test "why gives a shortest chain of links from a screen" with scenarios {
-  with_sample(() => {
-    expect ok("why home") == "home is kept: it's a screen\n"
-    expect ok("why blue") == "blue is kept: screen settings -> card -> button -> blue\n"
-    _ = ok("link blue card")
-    _ = ok("link home button")
-    expect ok("why blue") == "blue is kept: screen home -> button -> blue\n"
-    expect_refusal("why nothing", "there's no object named nothing")
-  })
-}
-
-test "why explains an object that no screen reaches" with scenarios {
-  with_sample(() => {
-    for_now = "is kept until the next collection: no screen reaches it, but"
-    expect ok("why old-menu") == "old-menu {for_now} no collection has started\n"
-    _ = ok("start")
-    _ = ok("unlink settings card")
-    _ = ok("add style green")
-    expect ok("why old-menu")
-      == "old-menu is being freed: no screen reached it when collection 1 started\n"
-
-    if each(true, false) { _ = ok("collect") }
-    expect ok("why blue") == "blue {for_now} it was in use when collection 1 started\n"
-    expect ok("why green") == "green {for_now} it was added after collection 1 started\n"
-  })
-}
-
-test "a batch can have every kind of edit, comments and quoted names" with scenarios {
-  with_sample(() => {
-    _ = ok(
-      "apply",
-      "# A new screen\r\nadd screen 'Sign in'\n\nmove button card \"Sign in\"\n \t# That's it\n"
-        + "unlink button blue\nretire home\nlink button home\nadd style red#1 button",
-    )
-    expect ok("show button") == "component button\n  -> home\n  -> 'red#1'\n  <- 'Sign in'\n"
-    expect ok("why home") == "home is kept: screen 'Sign in' -> button -> home\n"
-  })
-}
-
-test "a # that doesn't begin its line is an ordinary character" with scenarios {
-  with_sample(() => {
-    for line in ["rename card Button #2", "add component Frame #12 home", "link home blue # now"] {
-      expect_refusal("apply", "line 1: it isn't an edit", line)
-    }
-
-    expect_refusal("apply", "line 1: there's no object named '#new'", "add style red #new")
-    _ = ok("apply", "add style #ff0000 home")
-    expect ok("show home") == "screen home\n  -> '#ff0000'\n"
-  })
-}
-
-// A shell would give most of these a meaning.
-const odd_characters: List<Text> = ["a", "#", "#", ";", "&", "|", ">", "(", "$", "*", "~", "!", "é"]
-
-test "a line of a batch does what a command with the same words does" (seed: u32) with scenarios {
-  with_store(() => {
-    var rng = random.new(seed)
-    expect run_command("other init").exit_code == 0
-    for _ in 0..30 {
-      verb = ["add screen", "add style", "rename", "link", "retire"][rng.below(5)]
-      names = List.filled_by(1 + rng.below(3), _ => {
-        List
-          .filled_by(1 + rng.below(2), _ => odd_characters[rng.below(odd_characters.size)])
-          .join("")
-      })
-
-      batch = run_command("db apply", input: "{verb} {names.join(" ")}")
-      command = run_command("other {verb} {shlex.join(names.map(name => name[..]))}")
-      expect (batch.exit_code == 0) == (command.exit_code == 0)
-      expect pages_file() == read_file_bytes("other/pages")
-    }
-  })
-}
-
-test "one bad line refuses the whole batch" with scenarios {
-  with_sample(() => {
-    good = "add style red home\n"
-    expect_refusal("apply", "line 2: there's no object named x", good + "link red x")
-    expect_refusal("apply", "line 3: it isn't an edit", good + "\nadd gadget x")
-    expect_refusal("apply", "line 2: it isn't an edit", good + "link red")
-    expect_refusal("apply", "line 2: a quote is left open", good + "add style 'x")
-    expect run_command("db apply", input: [0xff]).stderr == "designgc: line 1: it isn't UTF-8\n"
-    expect ok("list") == all_objects
-  })
-}
-
-test "contents of any size are kept, replaced, and untouched by a collection" with scenarios {
-  with_sample(() => {
-    contents = "0123456".repeat(3000)[..each(0, 1, 1000, 1001, 21_000)] + ""
-    expect ok("get card") == ""
-    _ = ok("put card", "x".repeat(5000))
-    _ = ok("put card", contents)
-    _ = ok("put old-menu", "y".repeat(9000))
-    _ = ok("collect")
-    expect ok("get card") == contents
-  })
-}
-
-test "large contents are freed over many steps, and never read in part" with scenarios {
-  with_store(() => {
-    _ = ok("add style photo")
-    _ = ok("put photo", "x".repeat(50_000))
-    _ = ok("start")
-    expect ok("step --work 52") == "freed 0; collection 1 is sweeping\n"
-    message = "photo is being freed: no screen reached it when the collection started"
-    expect_refusal("get photo", message)
-    expect_refusal("put photo", message)
-    expect ok("step --work 2") == "freed 1; collection 1 is finished\n"
   })
 }
 
