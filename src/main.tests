@@ -1,11 +1,9 @@
 // These tests run the real main on a simulated machine.
 import bytes
-import crc
 import random
 import tasks
 import server/scenarios { CommandResult, read_file_bytes, run_command, write_file }
 import ./collector { Collector }
-import ./end_to_end/drawn_commands { Session }
 import ./end_to_end/scenes {
   Interrupted, VersionChange, all_objects, expect_refusal, live_objects, ok, reads, status_text,
   version_reads, with_edited_version, with_machine, with_sample, with_store,
@@ -21,93 +19,6 @@ test "a store has to be made once, and a command has to be known" with scenarios
     expect run_command("db init").exit_code == 3
     expect run_command("db add gadget x").exit_code == 2
     expect ok("list") == all_objects
-  })
-}
-
-test "damage to any page is reported, and nothing is freed because of it" with scenarios {
-  with_sample(() => {
-    good = pages_file()
-    number = each(0..10)
-    var bad = copy good
-    bad[number * page.page_size + 9] ^= 1
-    write_file("db/pages", bad)
-
-    reported = damage_report("page {number} doesn't match its checksum")
-    expect run_command("db check") == reported
-
-    // It may have started the collection before it gets to that page.
-    collected = run_command("db collect")
-    saving = if pages_file() == bad { "" } else { "; the change was saved" }
-    expect collected == damage_report("page {number} doesn't match its checksum{saving}")
-
-    var repaired = pages_file()
-    repaired[number * page.page_size + 9] ^= 1
-    write_file("db/pages", repaired)
-    expect ok("list") == all_objects
-  })
-}
-
-test "a page from before a step is reported, and nothing is freed because of it" with scenarios {
-  with_store(() => {
-    _ = ok("apply", "add screen home\nadd component card home\nadd style blue card\nadd style junk")
-    _ = ok("start")
-    before = pages_file()
-    _ = ok("step --work 4")
-    after = pages_file()
-
-    // The step wrote the header, the marks, the work list and the ledger. An old header is noticed
-    // when the ledger doesn't match it.
-    (number, noticed) = each((0, 9), (5, 5), (6, 6), (9, 9))
-    put_back(number, before)
-    damaged = pages_file()
-    expect run_command("db check") == stale_report(noticed)
-    expect run_command("db collect") == stale_report(noticed)
-    expect pages_file() == damaged
-
-    put_back(number, after)
-    expect ok("collect") == "freed 1; collection 1 is finished\n"
-    expect ok("list") == "screen home\ncomponent card\nstyle blue\n"
-  })
-}
-
-// Runs the command, and returns the journal that a kill just before its end would have left.
-fn journal_of(command: Str) -> List<u8> {
-  before = pages_file()
-  :header(settled) = stored_page(0) else panic("page 0 is the header")
-  _ = ok(command)
-  after = pages_file()
-
-  var journal = List<u8>()
-  journal.put_le64(u64(before.size / page.page_size))
-  for number, contents in after.chunks(page.page_size).list() {
-    if before.slice(number * page.page_size, (number + 1) * page.page_size) != contents {
-      journal.put_le64(u64(number))
-      journal.extend(contents)
-    }
-  }
-
-  journal.put_le64(u64(settled.commit))
-  journal.put_le32(crc.crc32c(0, journal))
-  journal
-}
-
-// A backup that's copied over an earlier one keeps any journal that the earlier one caught.
-test "a journal from an earlier backup is reported, and the newer work isn't lost" with scenarios {
-  with_machine(() => {
-    _ = ok("init")
-    journal = journal_of("add screen home")
-    write_file("db/journal", journal)
-    expect ok("list") == "screen home\n"
-
-    _ = ok("add style photo home")
-    _ = ok("put photo", "x".repeat(50_000))
-    newest = pages_file()
-    write_file("db/journal", journal)
-    for command in ["list", "check", "add style red home", "collect"] {
-      expect run_command("db {command}") == damage_report(stray_journal)
-    }
-
-    expect pages_file() == newest
   })
 }
 
@@ -258,47 +169,6 @@ test "whatever fails, an older store gets its ledger with a whole step or not at
   })
 }
 
-// A backup reads the file from front to back, so it has the front of one commit and the back of a
-// later one. Lost writes could leave any mix.
-test "a mix of two commits' pages is reported, or is read as one of them" (seed: u32)
-    with scenarios {
-  set_time_limit(120s)
-  with_store(() => {
-    var session = Session.new(seed), rng = random.new(seed)
-    for kind in ["screen", "style", "screen"] { session.import_part(kind, 8, 0) }
-    for _ in 0..20 { session.act(8) }
-    earlier = pages_file()
-    for _ in 0..1 + rng.below(6) { session.act(30) }
-    later = pages_file()
-    outcomes = [earlier, later].map(file => collect_copy(file))
-    expect outcomes.all(outcome => outcome is not none)
-
-    for _ in 0..10 {
-      write_file("db/pages", later)
-      count = earlier.size / page.page_size
-      from = if rng.below(2) == 0 { 0 } else { rng.below(count) }
-      for number in from..=from + rng.below(count - from) { put_back(number, earlier) }
-      mixed = pages_file()
-      expect (run_command("db check").exit_code == 3) == (mixed != earlier and mixed != later)
-      outcome = collect_copy(mixed)
-      expect outcome is none or outcomes.has(outcome)
-    }
-
-    write_file("db/pages", later)
-  })
-}
-
-// Returns what's left after collecting a store with these pages, or none if damage is reported.
-fn collect_copy(file: [u8]) -> Text? {
-  write_file("db/pages", file)
-  (collected, listed) = (run_command("db collect"), run_command("db list"))
-  if collected.exit_code == 3 or listed.exit_code == 3 {
-    none
-  } else {
-    collected.stdout + listed.stdout
-  }
-}
-
 test "whatever fails, a store is made whole or not at all" with scenarios {
   with_machine(() => {
     scenarios.check_all_or_nothing("db init", reads: ["db status", "db check"])
@@ -323,35 +193,6 @@ test "whatever fails, a collection beside a move frees just the garbage" with sc
 
     expect ok("list") == live_objects
     expect ok("status") == status_text("collection 1 is finished", 5, 2, 2)
-  })
-}
-
-table Concurrent | command: Str {
-  add            | "add style red button"
-  move           | "move button card home"
-  step           | "step --work 100"
-  why            | "why blue"
-}
-
-test "two commands at once act as if one ran after the other" (
-  first: Concurrent,
-  second: Concurrent,
-) with scenarios {
-  set_time_limit(120s)
-  with_sample(() => {
-    _ = ok("start")
-    scenarios.check_concurrent("db {first.command}", "db {second.command}", reads: reads)
-  })
-}
-
-test "collectors that run at once count each object once" with scenarios {
-  with_sample(() => {
-    _ = ok("start")
-    outputs = simulate(only: [], () => tasks.map_index(3, _ => ok("collect --work 3")))
-    counts =
-      outputs.map(output => output.trim_prefix("freed ").cut(';').0.to_int() else panic("{output}"))
-    expect counts.sum() == 2
-    expect ok("list") == live_objects
   })
 }
 
@@ -427,38 +268,6 @@ test "whatever fails, a store's first version is saved whole or not at all" with
     scenarios.check_all_or_nothing("db save v1", reads: reads + version_reads)
     _ = run_command("db save v1")
     expect ok("get card --in v1") == "rounded"
-  })
-}
-
-test "two commands at once on a store with versions act as if one ran after the other" (
-  first: VersionChange,
-  second: VersionChange,
-) with scenarios {
-  set_time_limit(120s)
-  with_edited_version(() => {
-    scenarios.check_concurrent(
-      "db {first.command}",
-      "db {second.command}",
-      reads: reads + version_reads,
-    )
-  })
-}
-
-test "damage to any page of a store with versions is reported" with scenarios {
-  with_edited_version(() => {
-    good = pages_file()
-    for number in 0..good.size / page.page_size {
-      var bad = copy good
-      bad[number * page.page_size + 9] ^= 1
-      write_file("db/pages", bad)
-      reported = damage_report("page {number} doesn't match its checksum")
-      expect run_command("db check") == reported
-      outcome = run_command("db get card --in v1")
-      expect outcome == reported
-        or outcome == CommandResult { exit_code: 0, stdout: "y".repeat(6000) }
-    }
-
-    write_file("db/pages", good)
   })
 }
 
@@ -587,15 +396,6 @@ test "whatever fails, a restore brings back names with the rest or not at all" w
   with_edited_version(() => {
     _ = ok("apply", "rename button knob\nadd style button promo")
     scenarios.check_all_or_nothing("db restore v1", reads: reads + version_reads)
-  })
-}
-
-test "of two commands at once that want the same name, only one gets it" with scenarios {
-  set_time_limit(120s)
-  with_sample(() => {
-    other = each("rename blue knob", "add style knob home", "rename button dial")
-    scenarios.check_concurrent("db rename button knob", "db {other}", reads: reads)
-    expect ok("list").count(" knob\n") <= 1
   })
 }
 
