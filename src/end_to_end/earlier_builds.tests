@@ -11,27 +11,92 @@ import ./store_files {
   damage_report, pages_file, put_back, stale_report, stored_page, stray_journal, write_page,
 }
 
-// The sample, four units into its first collection, as a build with no ledger left it, and as the
-// first build with one did.
-const old_store: [u8] = embed "golden/before-the-ledger.pages"
-const first_ledger_store: [u8] = embed "golden/first-ledger.pages"
+// Each build left a store in golden/, and the oldest comes first. All but the last are of the
+// sample, four units into its first collection, and `before_renames` had saved it as v1 by then.
+// `label` is what the build added to the labels that it can skip before the collector's state.
+table EarlierBuild  | label: Str?  | file_name: Str {
+  before_the_ledger | none         | "before-the-ledger"
+  first_ledger      | none         | "first-ledger"
+  before_versions   | "designgc 2" | "before-versions"
+  before_renames    | "designgc 3" | "before-renames"
+  names_by_version  | "designgc 4" | "names-by-version"
+}
 
-type EarlierBuild = before_the_ledger | first_ledger
+const unlabeled_builds: List<EarlierBuild> = [:before_the_ledger, :first_ledger]
 
-fn EarlierBuild.pages(self) -> List<u8> {
-  copy if self is :before_the_ledger { old_store } else { first_ledger_store }
+const golden = embed "golden/"
+
+fn golden_file(name: Str) -> List<u8> {
+  file = golden.first_where(file => file.0 == name) else panic("golden/ has no {name}")
+  file.1
+}
+
+fn EarlierBuild.pages(self) -> List<u8> { golden_file("{@file_name}.pages") }
+
+// Each unlabeled build also has the journal that a kill left of the next four units. The first
+// build's has no header.
+fn EarlierBuild.journal(self) -> List<u8> { golden_file("{@file_name}.journal") }
+
+// Replaces the store with the one that the build left.
+fn use_store_of(build: EarlierBuild) { write_file("db/pages", build.pages()) }
+
+// A build begins each command by skipping a label that it knows, and reading the collector's state.
+// It goes on if there's none, or if it's a Collector.
+fn EarlierBuild.would_open(self) -> Bool {
+  :node(node) = stored_page(7) else panic("a table's root is a node")
+  if node.count() == 0 { return true }
+  labels = EarlierBuild.all[..=Int(self)].filter_map(build => build.label)
+  label = labels.first_where(known => node.value(0).starts_with(known)) else ""
+  state = node.value(0)[label.size..]
+  state.is_empty() or bytes.try_decode<Collector>(state) is not none
+}
+
+// Returns none if every earlier build would refuse the store.
+fn oldest_build_to_open() -> EarlierBuild? {
+  EarlierBuild.all.first_where(build => build.would_open())
+}
+
+test "every earlier build's store is sound, and reading it shuts no build out" with scenarios {
+  with_store(() => {
+    build = each(EarlierBuild.all)
+    use_store_of(build)
+    for command in ["check", "status", "list", "versions"] { _ = ok(command) }
+    expect pages_file() == build.pages() and build.would_open()
+  })
+}
+
+test "builds without labels refuse a new store" with scenarios {
+  with_store(() => {
+    expect oldest_build_to_open() == :before_versions
+    _ = ok("add screen home")
+    expect oldest_build_to_open() == :before_versions
+  })
+}
+
+test "builds without labels refuse their own store once any command of this one has changed it"
+    with scenarios {
+  with_store(() => {
+    use_store_of(each(unlabeled_builds))
+    expect ok("check") == "ok\n" and ok("list") == all_objects
+    expect oldest_build_to_open() == :before_the_ledger
+
+    _ = ok(each(Interrupted.all).command, "x")
+    expect oldest_build_to_open() == :before_versions
+    expect ok("step").ends_with("collection 1 is finished\n")
+    expect ok("status").ends_with("freed by all collections: 2\n")
+  })
 }
 
 test "a store from before the ledger still works, and is protected from its next change"
     with scenarios {
   with_store(() => {
-    write_file("db/pages", old_store)
+    use_store_of(:before_the_ledger)
     expect ok("check") == "ok\n" and ok("list") == all_objects
     _ = ok("step --work 4")
     after = pages_file()
 
     number = each(0, 5, 6)
-    put_back(number, old_store)
+    put_back(number, EarlierBuild.before_the_ledger.pages())
     expect run_command("db collect") == stale_report(number)
 
     put_back(number, after)
@@ -40,18 +105,10 @@ test "a store from before the ledger still works, and is protected from its next
   })
 }
 
-// What a kill left of the next four units. The first has no header.
-const old_journal: [u8] = embed "golden/before-the-ledger.journal"
-const first_ledger_journal: [u8] = embed "golden/first-ledger.journal"
-
-fn EarlierBuild.journal(self) -> List<u8> {
-  copy if self is :before_the_ledger { old_journal } else { first_ledger_journal }
-}
-
-test "an earlier build's journal is finished once, and then no longer fits" with scenarios {
+test "an unlabeled store's journal is finished once, and then no longer fits" with scenarios {
   with_machine(() => {
-    build = each(EarlierBuild.all)
-    write_file("db/pages", build.pages())
+    build = each(unlabeled_builds)
+    use_store_of(build)
     write_file("db/journal", build.journal())
 
     // Marking takes twelve units in all.
@@ -63,44 +120,15 @@ test "an earlier build's journal is finished once, and then no longer fits" with
   })
 }
 
-// Each earlier build begins a command by reading the collector's state from page 7. It goes on if
-// there's none, or if it's a Collector.
-fn would_earlier_builds_open() -> Bool {
-  :node(node) = stored_page(7) else panic("a table's root is a node")
-  node.count() == 0 or bytes.try_decode<Collector>(node.value(0)) is not none
-}
-
-test "earlier builds refuse a new store" with scenarios {
+test "an unlabeled store that has lost its marks isn't collected" with scenarios {
   with_store(() => {
-    expect not would_earlier_builds_open()
-    _ = ok("add screen home")
-    expect not would_earlier_builds_open()
-  })
-}
-
-test "earlier builds refuse their own store once any command of this one has changed it"
-    with scenarios {
-  with_store(() => {
-    write_file("db/pages", each(EarlierBuild.all).pages())
-    expect ok("check") == "ok\n" and ok("list") == all_objects
-    expect would_earlier_builds_open()
-
-    _ = ok(each(Interrupted.all).command, "x")
-    expect not would_earlier_builds_open()
-    expect ok("step").ends_with("collection 1 is finished\n")
-    expect ok("status").ends_with("freed by all collections: 2\n")
-  })
-}
-
-test "an earlier build's store that has lost its marks isn't collected" with scenarios {
-  with_store(() => {
-    write_file("db/pages", old_store)
+    use_store_of(:before_the_ledger)
     write_page(5, :node(page.Node.new(0)))
     damaged = pages_file()
     expect run_command("db collect")
       == damage_report("the work list has an entry that it shouldn't")
     expect pages_file() == damaged
-    write_file("db/pages", old_store)
+    use_store_of(:before_the_ledger)
   })
 }
 
@@ -111,22 +139,22 @@ fn stray_leaf() -> page.Page {
   :node(leaf)
 }
 
-test "no command changes an earlier build's store in which check finds damage" with scenarios {
+test "no command changes an unlabeled store in which check finds damage" with scenarios {
   with_store(() => {
-    write_file("db/pages", old_store)
+    use_store_of(:before_the_ledger)
     write_page(each(1..=8), stray_leaf())
     damaged = pages_file()
     report = run_command("db check")
     expect report.exit_code == 3
     for chosen in Interrupted.all { expect run_command("db {chosen.command}") == report }
     expect pages_file() == damaged
-    write_file("db/pages", old_store)
+    use_store_of(:before_the_ledger)
   })
 }
 
-test "one change protects every page of an earlier build's store" with scenarios {
+test "one change protects every page of an unlabeled store" with scenarios {
   with_store(() => {
-    write_file("db/pages", each(EarlierBuild.all).pages())
+    use_store_of(each(unlabeled_builds))
     _ = ok("step --work 1")
     good = pages_file()
     for number in 1..=8 {
@@ -137,90 +165,64 @@ test "one change protects every page of an earlier build's store" with scenarios
   })
 }
 
-test "whatever fails, an older store gets its ledger with a whole step or not at all"
+test "whatever fails, an unlabeled store gets its ledger with a whole step or not at all"
     with scenarios {
   set_time_limit(120s)
   with_store(() => {
-    write_file("db/pages", old_store)
+    use_store_of(:before_the_ledger)
     scenarios.check_all_or_nothing("db step --work 4", reads: reads)
   })
 }
 
-// The sample, four units into its first collection, as the last build without versions left it.
-const unversioned_store: [u8] = embed "golden/before-versions.pages"
-
-// That build skips its own name for the format, and then decodes the collector's state.
-fn would_unversioned_build_open() -> Bool {
-  :node(node) = stored_page(7) else panic("a table's root is a node")
-  state = node.value(0).strip_prefix("designgc 2") else node.value(0)
-  state.is_empty() or bytes.try_decode<Collector>(state) is not none
-}
-
-test "an earlier build's store has no versions, and earlier builds refuse it once it has one"
+test "a store from before versions has none, and builds without them refuse it once it has one"
     with scenarios {
   with_store(() => {
-    write_file(
-      "db/pages",
-      [copy unversioned_store, copy old_store, copy first_ledger_store][each(0..3)],
-    )
-    expect ok("versions") == "" and ok("check") == "ok\n" and would_unversioned_build_open()
+    use_store_of(each(unlabeled_builds + [:before_versions]))
+    expect ok("versions") == "" and ok("check") == "ok\n"
+    expect EarlierBuild.before_versions.would_open()
     _ = ok("save v1")
-    expect not would_unversioned_build_open() and not would_earlier_builds_open()
+    expect oldest_build_to_open() == :before_renames
     expect ok("collect") == "freed 2; collection 1 is finished\n"
-    expect not would_unversioned_build_open() and not would_earlier_builds_open()
+    expect oldest_build_to_open() == :before_renames
     expect ok("versions") == "v1: screens 2, objects 5\n"
   })
 }
 
-test "earlier builds refuse even a version of nothing" with scenarios {
+test "builds without versions refuse even a version of nothing" with scenarios {
   with_store(() => {
     _ = ok("save empty")
     expect ok("versions") == "empty: screens 0, objects 0\n"
-    expect not would_unversioned_build_open()
+    expect oldest_build_to_open() == :before_renames
   })
 }
 
 test "whatever fails, a store's first version is saved whole or not at all" with scenarios {
   set_time_limit(120s)
   with_store(() => {
-    write_file("db/pages", unversioned_store)
+    use_store_of(:before_versions)
     scenarios.check_all_or_nothing("db save v1", reads: reads + version_reads)
     _ = run_command("db save v1")
     expect ok("get card --in v1") == "rounded"
   })
 }
 
-// The sample, saved as v1 and then four units into a collection, by the last build without
-// `rename`.
-const store_before_renames: [u8] = embed "golden/before-renames.pages"
-
-// That build skips its own name for the format, as the one before it did.
-fn would_build_before_renames_open() -> Bool {
-  :node(node) = stored_page(7) else panic("a table's root is a node")
-  state = node.value(0).strip_prefix("designgc 3") else node.value(0)
-  state.is_empty() or bytes.try_decode<Collector>(state) is not none
-}
-
-test "an earlier build's version keeps its names, and that build then refuses the store"
+test "a version from before renames keeps its names, and every earlier build then refuses it"
     with scenarios {
   with_store(() => {
-    write_file("db/pages", store_before_renames)
+    use_store_of(:before_renames)
     _ = ok("apply", "add style red home\nrename red ruby")
-    expect would_build_before_renames_open()
+    expect oldest_build_to_open() == :before_renames
     _ = ok("rename card tile")
-    expect not would_build_before_renames_open() and not would_unversioned_build_open()
-    expect not would_build_with_names_by_version_open()
+    expect oldest_build_to_open() is none
     expect ok("list --in v1") == live_objects
     expect ok("get card --in v1") == "rounded" and ok("get tile") == "rounded"
     expect ok("collect") == "freed 2; collection 1 is finished\n"
   })
 }
 
-// By the last build that kept a former name for each version. Today's objects are the retired
+// What each version lists in the store of `names_by_version`. Today's objects there are the retired
 // screen a1, and its styles b2 and c3.
-const store_with_names_by_version: [u8] = embed "golden/names-by-version.pages"
-
-fn names_in_that_store() -> Map<Text, Text> {
+fn listings_with_names_by_version() -> Map<Text, Text> {
   Map.of_pairs([
     ("v1", "screen a1\nstyle b1\n"),
     ("v2", "screen a1\nstyle b1\n"),
@@ -230,20 +232,14 @@ fn names_in_that_store() -> Map<Text, Text> {
   ])
 }
 
-// That build skips its own name for the format, which depends on the tables that it knows.
-fn would_build_with_names_by_version_open() -> Bool {
-  :node(node) = stored_page(7) else panic("a table's root is a node")
-  node.value(0).starts_with("designgc 4") or would_build_before_renames_open()
-}
-
-test "an earlier build's former names last through any renames, saves, restores and drops" (
+test "names that were kept by version last through any renames, saves, restores and drops" (
   seed: u32,
 ) with scenarios {
   set_time_limit(120s)
   with_store(() => {
-    write_file("db/pages", store_with_names_by_version)
-    expect would_build_with_names_by_version_open()
-    var listings = names_in_that_store(), rng = random.new(seed)
+    use_store_of(:names_by_version)
+    expect oldest_build_to_open() == :names_by_version
+    var listings = listings_with_names_by_version(), rng = random.new(seed)
     for turn in 0..15 {
       for version, listing in listings { expect ok("list --in {version}") == listing }
       expect ok("check") == "ok\n"
@@ -254,7 +250,7 @@ test "an earlier build's former names last through any renames, saves, restores 
         0 | 1 => {
           _ = ok("drop {version}")
           listings.retain((other, _) => other != version)
-          expect not would_build_with_names_by_version_open()
+          expect oldest_build_to_open() is none
         }
         2 => {
           _ = ok("save w{turn}")
@@ -271,11 +267,11 @@ test "an earlier build's former names last through any renames, saves, restores 
   })
 }
 
-test "whatever fails, an earlier build's former names are kept through a drop" with scenarios {
+test "whatever fails, names that were kept by version last through a drop" with scenarios {
   set_time_limit(120s)
   with_store(() => {
-    write_file("db/pages", store_with_names_by_version)
-    listings = names_in_that_store().keys().map(version => "db list --in {version}")
+    use_store_of(:names_by_version)
+    listings = listings_with_names_by_version().keys().map(version => "db list --in {version}")
     scenarios.check_all_or_nothing("db drop v3", reads: listings + ["db check"])
   })
 }
