@@ -2,7 +2,7 @@
 import server/scenarios
 import ./drawn_commands { Session }
 import ./scenes { with_store }
-import ./store_files { stored_page }
+import ./store_files { FirstPage, stored_header, stored_root }
 
 test "any mix of commands on a small design agrees with the model" (seed: u32) with scenarios {
   set_time_limit(120s)
@@ -15,9 +15,9 @@ test "any mix of commands on a small design agrees with the model" (seed: u32) w
   })
 }
 
-// Says whether the table with this root has outgrown one page.
-fn has_split(root: Int) -> Bool { stored_page(root) is :node(node) and node.level > 0 }
-fn has_free_page() -> Bool { stored_page(0) is :header(header) and header.first_free != 0 }
+// Says whether the table has outgrown one page.
+fn has_split(table: FirstPage) -> Bool { stored_root(table).level > 0 }
+fn has_free_page() -> Bool { stored_header().first_free != 0 }
 
 test "any mix of commands agrees with the model while pages split and are freed" (seed: u32)
     with scenarios {
@@ -28,9 +28,8 @@ test "any mix of commands agrees with the model while pages split and are freed"
     session.import_part("screen", 1200, 1100)
     session.import_part("style", 200, 0)
 
-    // The objects, names, links, backlinks and work list all take several pages.
     session.step(1100)
-    expect [1, 2, 3, 4, 6].all(has_split)
+    expect [FirstPage.objects, :names, :links, :backlinks, :work].all(has_split)
 
     // Later commands may use the freed pages again, so this looks after each one.
     var has_freed = false

@@ -6,13 +6,13 @@ import ../page
 import ./drawn_commands { Session }
 import ./scenes { all_objects, ok, with_edited_version, with_machine, with_sample, with_store }
 import ./store_files {
-  damage_report, pages_file, put_back, stale_report, stored_page, stray_journal,
+  FirstPage, damage_report, pages_file, put_back, stale_report, stored_header, stray_journal,
 }
 
 test "damage to any page is reported, and nothing is freed because of it" with scenarios {
   with_sample(() => {
     good = pages_file()
-    number = each(0..10)
+    number = each(FirstPage.all).number
     var bad = copy good
     bad[number * page.page_size + 9] ^= 1
     write_file("db/pages", bad)
@@ -60,14 +60,15 @@ test "a page from before a step is reported, and nothing is freed because of it"
 
     // The step wrote the header, the marks, the work list and the ledger. An old header is noticed
     // when the ledger doesn't match it.
-    (number, noticed) = each((0, 9), (5, 5), (6, 6), (9, 9))
-    put_back(number, before)
+    stale = each(FirstPage.header, FirstPage.marks, FirstPage.work, FirstPage.ledger)
+    noticed = if stale is :header { FirstPage.ledger } else { stale }
+    put_back(stale.number, before)
     damaged = pages_file()
-    expect run_command("db check") == stale_report(noticed)
-    expect run_command("db collect") == stale_report(noticed)
+    expect run_command("db check") == stale_report(noticed.number)
+    expect run_command("db collect") == stale_report(noticed.number)
     expect pages_file() == damaged
 
-    put_back(number, after)
+    put_back(stale.number, after)
     expect ok("collect") == "freed 1; collection 1 is finished\n"
     expect ok("list") == "screen home\ncomponent card\nstyle blue\n"
   })
@@ -117,7 +118,7 @@ test "a mix of two commits' pages is reported, or is read as one of them" (seed:
 // Runs the command, and returns the journal that a kill just before its end would have left.
 fn journal_of(command: Str) -> List<u8> {
   before = pages_file()
-  :header(settled) = stored_page(0) else panic("page 0 is the header")
+  settled = stored_header()
   _ = ok(command)
   after = pages_file()
 

@@ -8,12 +8,13 @@ import ./scenes {
   Interrupted, all_objects, live_objects, ok, reads, version_reads, with_machine, with_store,
 }
 import ./store_files {
-  damage_report, pages_file, put_back, stale_report, stored_page, stray_journal, write_page,
+  FirstPage, damage_report, pages_file, put_back, stale_report, stored_root, stray_journal,
+  table_roots, write_root,
 }
 
 // Each build left a store in golden/, and the oldest comes first. All but the last are of the
 // sample, four units into its first collection, and `before_renames` had saved it as v1 by then.
-// `label` is what the build added to the labels that it can skip before the collector's state.
+// A build knows its own label, which goes before the collector's state, and those above it.
 table EarlierBuild  | label: Str?  | file_name: Str {
   before_the_ledger | none         | "before-the-ledger"
   first_ledger      | none         | "first-ledger"
@@ -43,7 +44,7 @@ fn use_store_of(build: EarlierBuild) { write_file("db/pages", build.pages()) }
 // A build begins each command by skipping a label that it knows, and reading the collector's state.
 // It goes on if there's none, or if it's a Collector.
 fn EarlierBuild.would_open(self) -> Bool {
-  :node(node) = stored_page(7) else panic("a table's root is a node")
+  node = stored_root(:state)
   if node.count() == 0 { return true }
   labels = EarlierBuild.all[..=Int(self)].filter_map(build => build.label)
   label = labels.first_where(known => node.value(0).starts_with(known)) else ""
@@ -95,7 +96,7 @@ test "a store from before the ledger still works, and is protected from its next
     _ = ok("step --work 4")
     after = pages_file()
 
-    number = each(0, 5, 6)
+    number = each(FirstPage.header, FirstPage.marks, FirstPage.work).number
     put_back(number, EarlierBuild.before_the_ledger.pages())
     expect run_command("db collect") == stale_report(number)
 
@@ -123,7 +124,7 @@ test "an unlabeled store's journal is finished once, and then no longer fits" wi
 test "an unlabeled store that has lost its marks isn't collected" with scenarios {
   with_store(() => {
     use_store_of(:before_the_ledger)
-    write_page(5, :node(page.Node.new(0)))
+    write_root(:marks, page.Node.new(0))
     damaged = pages_file()
     expect run_command("db collect")
       == damage_report("the work list has an entry that it shouldn't")
@@ -133,16 +134,16 @@ test "an unlabeled store that has lost its marks isn't collected" with scenarios
 }
 
 // A valid page that no table of the sample has.
-fn stray_leaf() -> page.Page {
+fn stray_leaf() -> page.Node {
   var leaf = page.Node.new(0)
   leaf.put((9, 9), "x")
-  :node(leaf)
+  leaf
 }
 
 test "no command changes an unlabeled store in which check finds damage" with scenarios {
   with_store(() => {
     use_store_of(:before_the_ledger)
-    write_page(each(1..=8), stray_leaf())
+    write_root(each(table_roots()), stray_leaf())
     damaged = pages_file()
     report = run_command("db check")
     expect report.exit_code == 3
@@ -157,9 +158,9 @@ test "one change protects every page of an unlabeled store" with scenarios {
     use_store_of(each(unlabeled_builds))
     _ = ok("step --work 1")
     good = pages_file()
-    for number in 1..=8 {
-      write_page(number, stray_leaf())
-      expect run_command("db check") == stale_report(number)
+    for table in table_roots() {
+      write_root(table, stray_leaf())
+      expect run_command("db check") == stale_report(table.number)
       write_file("db/pages", good)
     }
   })

@@ -2,18 +2,48 @@
 import server/scenarios { CommandResult, read_file_bytes, write_file }
 import ../page
 
+// The pages that `init` makes: the header, the root of each fixed table, and the ledger's first
+// sheet. Stores depend on these numbers, so they're written out here and not taken from the code.
+pub table FirstPage | number: Int {
+  header            | 0
+  objects           | 1
+  names             | 2
+  links             | 3
+  backlinks         | 4
+  marks             | 5
+  work              | 6
+  state             | 7
+  contents          | 8
+  ledger            | 9
+}
+
+pub fn table_roots() -> List<FirstPage> {
+  FirstPage.all.filter(first => first is not :header | :ledger)
+}
+
 pub fn pages_file() -> List<u8> {
   read_file_bytes("db/pages") else panic("init makes the file")
 }
 
-pub fn stored_page(number: Int) -> page.Page {
+fn stored_page(number: Int) -> page.Page {
   page.decode(number, pages_file()[number * page.page_size..][..page.page_size])
 }
 
-// Replaces one page of the store, and leaves the ledger as it was.
-pub fn write_page(number: Int, contents: page.Page) {
+pub fn stored_header() -> page.Header {
+  :header(header) = stored_page(FirstPage.header.number) else panic("the header comes first")
+  header
+}
+
+pub fn stored_root(table: FirstPage) -> page.Node {
+  :node(node) = stored_page(table.number) else panic("a table's root is a node")
+  node
+}
+
+// Replaces a table's root, and leaves the ledger as it was.
+pub fn write_root(table: FirstPage, node: page.Node) {
   var file = pages_file()
-  file[number * page.page_size..][..page.page_size].copy_from(page.encode(number, contents))
+  encoded = page.encode(table.number, :node(node))
+  file[table.number * page.page_size..][..page.page_size].copy_from(encoded)
   write_file("db/pages", file)
 }
 
