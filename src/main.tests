@@ -1,6 +1,7 @@
-// These tests run the real main on a simulated machine.
+// The command line, and the owner's worked examples. The other tests that run the real main are in
+// end_to_end/, by subject.
 import server/scenarios { CommandResult, run_command }
-import ./end_to_end/scenes { all_objects, expect_refusal, ok, with_sample, with_store }
+import ./end_to_end/scenes { all_objects, expect_refusal, ok, status_text, with_sample, with_store }
 
 test "a store has to be made once, and a command has to be known" with scenarios {
   with_sample(() => {
@@ -12,8 +13,21 @@ test "a store has to be made once, and a command has to be known" with scenarios
   })
 }
 
-test "the ticket's example brings back a retired screen, and leaves a shared card alone"
-    with scenarios {
+test "a moved card is saved in a version, and its style is read back from there" with scenarios {
+  with_store(() => {
+    edits = "add screen home\nadd screen about\nadd component card about\nadd style blue card\n"
+      + "add component old\nlink old old\nmove card about home\nretire about\n"
+    expect ok("apply", edits) == ""
+    expect ok("put blue", "#00f\n") == ""
+    expect ok("save 'first draft'") == ""
+    expect ok("put blue", "#f00\n") == ""
+    expect ok("get blue --in 'first draft'") == "#00f\n"
+    expect ok("versions") == "'first draft': screens 1, objects 3\n"
+    expect ok("status") == status_text("no collection has started", 5, 0, 0)
+  })
+}
+
+test "a retired screen is brought back, and the card that it shares is left alone" with scenarios {
   with_store(() => {
     _ = ok(
       "apply",
@@ -35,7 +49,7 @@ test "the ticket's example brings back a retired screen, and leaves a shared car
   })
 }
 
-test "the ticket's example swaps two names in a batch, and renames during marking" with scenarios {
+test "two names are swapped in a batch, and an object is renamed during marking" with scenarios {
   with_store(() => {
     _ = ok(
       "apply",
@@ -57,8 +71,7 @@ test "the ticket's example swaps two names in a batch, and renames during markin
   })
 }
 
-test "the ticket's example restores a screen and then a version, with contested names"
-    with scenarios {
+test "a screen and then its whole version are restored, with contested names" with scenarios {
   with_store(() => {
     _ = ok(
       "apply",
