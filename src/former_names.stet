@@ -72,10 +72,7 @@ pub fn Tables.names_in(edit self, version: Version, saved: Snapshot) -> Map<Id, 
   }
 
   // These come from earlier renames, so they outrank the others.
-  for id in @rows_among(:names_by_version, saved) {
-    if @names_by_version(id).get(version.number) is some(name) { names[id] = name }
-  }
-
+  for (id, name) in @unconverted_names(version, saved) { names[id] = name }
   names
 }
 
@@ -98,39 +95,6 @@ fn Tables.forget_names(edit self, version: Version, saved: Snapshot) {
   }
 }
 
-// How an earlier build kept one object's former names: one for each version that there was at its
-// latest rename. Some of those may not hold the object, or may have been dropped since.
-data FormerNames { by_version: Map<Size, Text> = Map() }
-
-FormerNames is Bytes { is_saved = true }
-
-fn Tables.names_by_version(edit self, id: Id) -> Map<Size, Text> {
-  former = bytes.try_decode<FormerNames>(@read_pieces(:names_by_version, id))
-    else fail unreadable_names(id)
-  former.by_version
-}
-
-// Moves an earlier build's names for the snapshot's objects to `former_names`. There can be a great
-// many, so only `save` and `drop` do this, for the objects that they have to visit anyway.
-fn Tables.convert_names(edit self, saved: Snapshot) {
-  if @root_of(:names_by_version) is none { return }
-
-  // The other objects' rows still have the versions' numbers, so those can't be used again.
-  @make_former_names()
-  numbers = @versions().map(version => version.number)
-  for id in @rows_among(:names_by_version, saved) {
-    names = @names_by_version(id)
-    named = numbers.filter(number => names.has(number))
-    for at, number in named {
-      if at + 1 == named.size or names[named[at + 1]] != names[number] {
-        @write_pieces(:former_names, id, names[number], number)
-      }
-    }
-
-    @clear_row(:names_by_version, id)
-  }
-}
-
 fn Tables.check_former_names(edit self) {
   newest = @newest_number()
   if @versions().any(version => version.number > newest) { fail wrong_catalog() }
@@ -141,11 +105,7 @@ fn Tables.check_former_names(edit self) {
     if not @is_held(id) or number > newest { fail stray_name() }
   }
 
-  for id in @rows_of_pieces(:names_by_version) {
-    if not @is_held(id) or @names_by_version(id).any((number, _) => number > newest) {
-      fail stray_name()
-    }
-  }
+  @check_names_by_version(newest)
 }
 
 fn stray_name() -> Damaged { Damaged { what: "a former name belongs to no version" } }

@@ -1,5 +1,5 @@
 // The store's tables. Each is a B+ tree whose keys are pairs of numbers.
-part editions, former_names, version_tables
+part editions, former_names, names_by_version, version_tables
 
 import bytes { Bytes }
 import crc

@@ -246,7 +246,7 @@ fn Tables.write_old_names(edit self, id: Id, row: [u8]) {
 }
 
 fn old_name_in(number: Size) -> List<u8> {
-  bytes.encode(FormerNames { by_version: Map.of_pairs([(number, "home")]) })
+  bytes.encode(NamesByVersion { by_version: Map.of_pairs([(number, "home")]) })
 }
 
 test "check finds versions that disagree with the rest" {
