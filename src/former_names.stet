@@ -4,27 +4,11 @@
 // or else today's.
 part of tables
 
-// Returns the highest number that a name may be kept under. No new version gets it, even after a
-// `drop`, since it would then have that name. The table has it in the row that's no object's.
-fn Tables.newest_number(edit self) -> Size {
-  @first_in_row(:former_names, root, 0) else @versions().last()?.number else catalog_row
-}
-
-fn Tables.take_version_number(edit self) -> Size {
-  number = @newest_number() + 1
-  if @root_of(:former_names) is not none {
-    @clear_row(:former_names, root)
-    @add_key(:former_names, (root, number))
-  }
-
-  number
-}
-
 fn Tables.make_former_names(edit self) {
   if @root_of(:former_names) is not none { return }
   newest = @newest_number()
   @make_tables([:former_names])
-  @add_key(:former_names, (root, newest))
+  @record_newest_number(newest)
 }
 
 // Returns the first number, from `least` up, that the object has a name under.
@@ -97,9 +81,8 @@ fn Tables.forget_names(edit self, version: Version, saved: Snapshot) {
 
 fn Tables.check_former_names(edit self) {
   newest = @newest_number()
-  if @versions().any(version => version.number > newest) { fail wrong_catalog() }
-  for (id, piece) in @keys(:former_names) {
-    if id == root or piece % pieces_per_run != 0 { continue }
+  for (id, piece) in @keys_of_former_names() {
+    if piece % pieces_per_run != 0 { continue }
     number = piece / pieces_per_run
     _ = @kept_name(id, number)
     if not @is_held(id) or number > newest { fail stray_name() }

@@ -1,5 +1,5 @@
 // The store's tables. Each is a B+ tree whose keys are pairs of numbers.
-part editions, former_names, names_by_version, version_tables
+part editions, former_names, names_by_version, version_numbers, version_tables
 
 import bytes { Bytes }
 import crc
@@ -196,22 +196,24 @@ pub fn Tables.set_kind(edit self, id: Id, kind: Kind) {
   @write_object(id, Object { ..@object(id), kind })
 }
 
-// The entry has to do with this object's name, or else it has the format or the newest version's
-// number.
+// The entry has to do with this object's name.
 spec fn is_about_name(table: Table, key: Key, id: Id) -> Bool {
   match table {
-    :objects => key.0 == id
-    :former_names => key.0 == id or key.0 == root
+    :objects | :former_names => key.0 == id
     :names => key.1 == id
-    :state => true
     else => false
   }
 }
 
 pub fn Tables.set_name(edit self, id: Id, name: Str) {
   // It writes no contents, links, marks or snapshots.
-  claim before Tables.put(_, table, key, _) { is_about_name(table, key, id) }
-  claim before Tables.remove_key(_, table, key) { is_about_name(table, key, id) }
+  claim before Tables.put(_, table, key, _) {
+    is_about_name(table, key, id) or is_bookkeeping(table, key)
+  }
+
+  claim before Tables.remove_key(_, table, key) {
+    is_about_name(table, key, id) or is_bookkeeping(table, key)
+  }
 
   // The object keeps its kind.
   claim before Tables.write_object(_, _, written) {
@@ -409,5 +411,6 @@ pub fn Tables.check(edit self) {
 
   @check_versions(stored)
   @check_editions(stored)
+  @check_version_numbers()
   @check_former_names()
 }

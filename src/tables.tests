@@ -281,7 +281,7 @@ test "check finds versions that disagree with the rest" {
     :torn_names => tables.write_pieces(:former_names, 1, [0xff], 1)
     :name_of_no_version => tables.write_pieces(:former_names, 1, "home", 2)
     :name_of_no_object => tables.keep_name(3, "gone")
-    :number_in_use => tables.add_key(:former_names, (root, 0))
+    :number_in_use => tables.add_key(:former_names, (newest_number_row, 0))
     :torn_old_names => tables.write_old_names(1, "x")
     :old_name_of_no_version => tables.write_old_names(1, old_name_in(2))
     :old_name_of_no_object => tables.write_old_names(3, old_name_in(1))
