@@ -10,8 +10,9 @@ pub fn Tables.contents(edit self, id: Id, edition: Edition) -> List<u8> {
 }
 
 pub fn Tables.set_contents(edit self, id: Id, bytes: [u8]) {
-  // It never writes over an edition that a version holds.
+  // It never writes over an edition that a version holds, or frees one.
   claim before Tables.write_pieces(_, _, row, _, run) { Tables.holds(_, row, run) returned 0 }
+  claim before Tables.remove_pieces(_, _, row, run) { Tables.holds(_, row, run) returned 0 }
 
   for edition in @row(:holds, id) {
     if @has_contents(id, edition, bytes) { return @set_edition(id, edition) }
@@ -50,9 +51,10 @@ fn Tables.is_needed(edit self, id: Id, edition: Edition) -> Bool {
 
 fn Tables.free_if_unneeded(edit self, id: Id, edition: Edition) {
   // It never frees an edition that a version holds.
-  claim before Tables.write_pieces(_, _, row, _, run) { last Tables.holds(_, row, run) returned 0 }
+  claim before Tables.remove_pieces(_, _, row, run) { last Tables.holds(_, row, run) returned 0 }
+  claim never uses Tables.write_pieces
 
-  if not @is_needed(id, edition) { @write_pieces(:contents, id, [], edition) }
+  if not @is_needed(id, edition) { @remove_pieces(:contents, id, edition) }
 }
 
 // Returns how many versions hold the edition.

@@ -31,6 +31,10 @@ fn Tables.keep_name(edit self, id: Id, name: Str) {
     table is :state or last Tables.first_kept(_, row, run) returned none
   }
 
+  claim before Tables.remove_pieces(_, table, row, run) {
+    table is :state or last Tables.first_kept(_, row, run) returned none
+  }
+
   @make_former_names()
   newest = @newest_number()
   if @first_kept(id, newest) is none { @write_pieces(:former_names, id, name, newest) }
@@ -38,9 +42,9 @@ fn Tables.keep_name(edit self, id: Id, name: Str) {
 
 // Returns those of the snapshot's objects that have a row in the table. It skips from one row to
 // the next, so it's quick if either has few.
-fn Tables.rows_among(edit self, table: Table, saved: Snapshot) -> List<Id> {
+fn Tables.rows_among(edit self, table: Table, snapshot: Snapshot) -> List<Id> {
   var found = List<Id>(), next_row = root
-  for id, _ in saved.records {
+  for id, _ in snapshot.records {
     if next_row < id { next_row = @first_key(table, (id, 0))?.0 else break }
     if next_row == id { found.push(id) }
   }
@@ -49,33 +53,44 @@ fn Tables.rows_among(edit self, table: Table, saved: Snapshot) -> List<Id> {
 }
 
 // Returns the version's names for the objects that it holds and that have been renamed since.
-pub fn Tables.names_in(edit self, version: Version, saved: Snapshot) -> Map<Id, Text> {
+pub fn Tables.names_in(edit self, version: Version, snapshot: Snapshot) -> Map<Id, Text> {
   var names = Map<Id, Text>()
-  for id in @rows_among(:former_names, saved) {
+  for id in @rows_among(:former_names, snapshot) {
     if @first_kept(id, version.number) is some(number) { names[id] = @kept_name(id, number) }
   }
 
   // These come from earlier renames, so they outrank the others.
-  for (id, name) in @unconverted_names(version, saved) { names[id] = name }
+  for (id, name) in @unconverted_names(version, snapshot) { names[id] = name }
   names
 }
 
-// This comes after the version has left the catalog, and has let go of its objects.
-fn Tables.forget_names(edit self, version: Version, saved: Snapshot) {
-  numbers = @versions().map(other => other.number)
-  previous = numbers.last_where(number => number < version.number)
-  next = numbers.first_where(number => number > version.number) else @newest_number() + 1
-  for id in @rows_among(:former_names, saved) {
-    if not @is_held(id) {
+// Forgets the names that only a dropped version had. This comes after it has left the catalog, and
+// has let go of its objects.
+fn Tables.forget_names(edit self, dropped: Version, snapshot: Snapshot) {
+  numbers = @versions().map(version => version.number)
+  older = numbers.last_where(number => number < dropped.number)
+  newer = numbers.first_where(number => number > dropped.number) else @newest_number() + 1
+  for id in @rows_among(:former_names, snapshot) {
+    if @is_held(id) {
+      @forget_names_between(id, older, newer)
+    } else {
       @clear_row(:former_names, id)
-      continue
     }
+  }
+}
 
-    // No version has a name that's after the previous version's, and before the next one's.
-    least = if previous is some(number) { (@first_kept(id, number) else continue) + 1 } else { 0 }
-    while @first_kept(id, least) is some(number) and number < next {
-      @write_pieces(:former_names, id, [], number)
-    }
+// No version's number is between `older` and `newer`. So of the names that are kept below `newer`,
+// none is needed after the one that version `older` has.
+fn Tables.forget_names_between(edit self, id: Id, older: Size?, newer: Size) {
+  var least: Size = 0
+  if older is some(version) {
+    // If that version has today's name, there's none after it.
+    last_needed = @first_kept(id, version) else return
+    least = last_needed + 1
+  }
+
+  while @first_kept(id, least) is some(number) and number < newer {
+    @remove_pieces(:former_names, id, number)
   }
 }
 

@@ -126,12 +126,16 @@ fn Tables.clear_row(edit self, table: Table, row: Size) {
 // where each edition has its own, and former names, where each name has. A run has room for 4 TB.
 const pieces_per_run = 1 << 32
 
-fn Tables.write_pieces(edit self, table: Table, row: Size, bytes: [u8], run: Size = 0) {
+fn Tables.remove_pieces(edit self, table: Table, row: Size, run: Size) {
   first = run * pieces_per_run
   while @first_in_row(table, row, first) is some(number) and number < first + pieces_per_run {
     @remove_key(table, (row, number))
   }
+}
 
+fn Tables.write_pieces(edit self, table: Table, row: Size, bytes: [u8], run: Size = 0) {
+  @remove_pieces(table, row, run)
+  first = run * pieces_per_run
   for number, piece in bytes.chunks(max_value_size).list() {
     @put(table, (row, first + number), piece)
   }
