@@ -26,6 +26,13 @@ fn unreadable_names(id: Id) -> Damaged {
 
 // Has every version go on calling the object `name`, unless it has an earlier name for it.
 fn Tables.keep_name(edit self, id: Id, name: Str) {
+  // The name gets kept under the newest number, unless the object has one there already.
+  claim if succeeds {
+    last Tables.newest_number returned number
+      and (Tables.write_pieces(_, :former_names, id, name, number) returned _
+        or last Tables.first_kept(_, id, number) returned some(_))
+  }
+
   // It writes only after all of the object's former names, so it replaces none and hides none.
   claim before Tables.write_pieces(_, table, row, _, run) {
     table is :state or last Tables.first_kept(_, row, run) returned none
