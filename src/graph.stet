@@ -1,5 +1,5 @@
 // The objects, their links, and the collector's marks and work list, as the collector sees them.
-// tables.stet keeps them in pages, and plain_graph.stet in Sets and Maps, for tests and proofs.
+// stored_graph.stet keeps them in pages, and plain_graph.stet in memory, for tests and proofs.
 import io
 import ./page { Damaged }
 
