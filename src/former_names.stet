@@ -7,7 +7,7 @@ part of tables
 fn Tables.make_former_names(edit self) {
   if @root_of(:former_names) is not none { return }
   newest = @newest_number()
-  @make_tables([:former_names])
+  @move_to(:former_names)
   @record_newest_number(newest)
 }
 

@@ -28,7 +28,7 @@ fn Pager.load_sheet(self, seal: Seal) -> Sheet {
   sheet
 }
 
-// Returns none for a page that an earlier build left out of the ledger.
+// Returns none for a page that isn't in the ledger, as in an unlabeled store (formats.stet).
 fn Pager.committed_checksum(edit self, number: Number) -> u32? fails Damaged | io.Error {
   checksum = @sheet(number / pages_per_sheet).checksums[number % pages_per_sheet]
   if checksum == 0 { none } else { checksum }
@@ -38,7 +38,7 @@ fn Pager.update_ledger(edit self) {
   @enter(@changed.keys().filter(number => @changed[number] is :node(_) | :free(_)))
 }
 
-// Reads every page, and enters it as it is. Earlier builds left some or all of them out.
+// Reads every page, and enters it as it is. An unlabeled store's ledger lacks some or all of them.
 pub fn Pager.complete_ledger(edit self) {
   own = Set.of(@ledger_pages() + [0])
   numbers = List.filled_by(@header().page_count, number => Number(number))

@@ -14,14 +14,15 @@ pub const node_capacity = page_size - checksum_size - 4
 // empty.
 pub const max_value_size = 1000
 
+// This is the same in every format.
 const signature = "designgc 1"
 
 pub type Number = Size
 pub type Key = (Size, Size)
 
 // Page 0. It's never free, so a `first_free` or a `free` link of 0 ends the list of free pages.
-// `commit` is the number of the commit that wrote it. Earlier builds left zeros in its place, and
-// the earliest in the ledger's too, which read as none.
+// `commit` is the number of the commit that wrote it. An unlabeled store (formats.stet) has zeros
+// in its place, and may have them in the ledger's too, which read as none.
 pub data Header { page_count: Number, first_free: Number, ledger: Seal?, commit: Size = 0 }
 
 // Where a sheet of the ledger is, and the checksum that it has to have.

@@ -146,7 +146,7 @@ fn commit_in(first_page: Page) -> Size {
 }
 
 // A journal has the settled count, then each page's number and bytes, the settled commit's number,
-// and last a checksum. Earlier builds' lack that number.
+// and last a checksum. An unlabeled store's journal lacks that number (formats.stet).
 const record_size = 8 + page_size
 
 // The journal's record with this index is of `bytes`, which belong at the offset `at`.

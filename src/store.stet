@@ -64,10 +64,10 @@ pub fn change<T: Owned, E>(folder: Path, work: fn(edit Store) -> T fails E) -> T
   claim if succeeds { Pager.commit returned _ }
 
   var store = open(folder)
-  if store.tables.is_from_earlier_build() {
+  if store.tables.is_unlabeled() {
     // Its ledger may be missing pages, so only the whole store can show that one is stale.
     store.check()
-    store.tables.upgrade()
+    store.tables.upgrade_unlabeled()
   }
 
   before = store.collector

@@ -241,7 +241,7 @@ table VersionMistake     | what: Str {
 }
 
 fn Tables.write_old_names(edit self, id: Id, row: [u8]) {
-  @make_tables([:names_by_version])
+  @make_table(:names_by_version)
   @write_pieces(:names_by_version, id, row)
 }
 

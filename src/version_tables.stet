@@ -46,7 +46,7 @@ pub fn Tables.add_version(edit self, name: Str, saved: Snapshot) {
   earlier = @versions()
   @convert_names(saved)
   number = @take_version_number()
-  if @root_of(:versions) is none { @make_tables([:versions, :holds, :editions]) }
+  if @root_of(:versions) is none { @move_to(:versions) }
   version = Version { number, name, screens: saved.screens().size, objects: saved.records.size }
   @set_versions(earlier + [version])
   @write_pieces(:versions, number, bytes.encode(saved))
