@@ -5,8 +5,9 @@ import system
 import ./batch { BadLine }
 import ./collector { Collector }
 import ./graph { Kind }
+import ./late_failure { LateFailure }
 import ./page { Damaged }
-import ./pager { LateFailure }
+import ./pager
 import ./report
 import ./store { Edit, Refusal }
 import ./tables
@@ -69,13 +70,13 @@ fn apply(folder: Path, change: Edit) { store.change(folder, (edit design) => des
 // Output is printed once the store is closed, so a slow reader doesn't hold up other commands.
 fn print(output: [u8]) { io.with_stdout(add => add(output)) }
 
-data Unreported { error: io.Error }
-
 // Like `print`, for a command that has saved a change. That has to be said even if the reader has
 // gone, which would end `print` without a word.
 fn print_saved(output: [u8]) {
   if not output.is_empty() {
-    io.write_stdout(output) catch error { fail Unreported { error } }
+    io.write_stdout(output) catch error {
+      fail LateFailure { cause: :output(error), outcome: :saved }
+    }
   }
 }
 
@@ -90,7 +91,7 @@ fn run(folder: Path, command: Command) {
 
   // Once a commit has succeeded, no failure passes for one that changed nothing.
   claim if fails and pager.Pager.commit returned _ and command is not :collect(_) {
-    fails Unreported(_)
+    fails LateFailure { cause: :output(_), outcome: :saved }
   }
 
   // Only `save` and `drop` make or forget a version, and no command on versions takes a step.
@@ -161,8 +162,8 @@ fn stop(exit: Exit, message: Str) -> u8 {
   io.report(exit.code, "designgc: {system.unquoted_line(message)}")
 }
 
-fn with_outcome(cause: Str, is_surely_saved: Bool) -> Text {
-  "{cause}; the change {if is_surely_saved { "was" } else { "may have been" }} saved"
+fn exit_for(late: LateFailure) -> Exit {
+  if late.cause is :output(error) and error.reason is :closed { :unread } else { :failed }
 }
 
 fn main() -> u8 {
@@ -173,11 +174,7 @@ fn main() -> u8 {
       BadLine(line) => stop(:refused, "line {line.number}: {line.message}")
       Damaged(damage) => stop(:failed, damage.message())
       io.Error(error) => stop(:failed, error.unquoted())
-      LateFailure(late) => stop(:failed, with_outcome(late.cause, late.is_surely_saved))
-      Unreported(lost) => stop(
-        if lost.error.reason is :closed { :unread } else { :failed },
-        with_outcome(lost.error.unquoted(), true),
-      )
+      LateFailure(late) => stop(exit_for(late), late.message())
     }
   }
 

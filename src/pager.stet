@@ -8,6 +8,7 @@ part ledger
 
 import crc
 import io
+import ./late_failure { LateFailure, after_saving }
 import ./page {
   Damaged, Header, Node, Number, Page, Seal, Sheet, children_per_sheet, page_size, pages_per_sheet,
 }
@@ -31,20 +32,6 @@ pub type Pager {
 fn pages_path(folder: Path) -> Path { "{folder}/pages" }
 fn journal_path(folder: Path) -> Path { "{folder}/journal" }
 
-// A failure that came too late to stop a change. Any other leaves the store as it was.
-pub data LateFailure { cause: Text, is_surely_saved: Bool }
-
-// Runs `work`, which comes after a change has been saved.
-pub fn after_saving<T: Owned>(work: fn() -> T fails Damaged | io.Error | LateFailure) -> T {
-  work() catch e {
-    fail match e {
-      Damaged(damage) => LateFailure { cause: damage.message(), is_surely_saved: true }
-      io.Error(error) => LateFailure { cause: error.unquoted(), is_surely_saved: true }
-      LateFailure(late) => late
-    }
-  }
-}
-
 // A save can fail once its file is in place, and then nothing shows whether that will last. So this
 // returns false only if it finds no file, or another one.
 fn may_have_saved(path: Path, bytes: [u8]) -> Bool {
@@ -55,8 +42,10 @@ fn may_have_saved(path: Path, bytes: [u8]) -> Bool {
   found == bytes
 }
 
-fn unsure(error: io.Error) -> LateFailure {
-  LateFailure { cause: error.unquoted(), is_surely_saved: false }
+// Passes on the failure of a save that would have made a change, as a late one if it may have.
+fn fail_to_save(path: Path, bytes: [u8], error: io.Error) {
+  if not may_have_saved(path, bytes) { fail error }
+  fail LateFailure { cause: :disk(error), outcome: :maybe_saved }
 }
 
 // Makes a store whose pages from 1 up are `roots`. It fails if there's one already.
@@ -77,8 +66,9 @@ pub fn create(folder: Path, roots: [Node]) {
   io.make_folders(folder)
   contents = header + leaves.join([]) + ledger
   io.save_new(pages_path(folder), contents) catch e {
-    if e.reason is not :exists and may_have_saved(pages_path(folder), contents) { fail unsure(e) }
-    fail e
+    // Another store that's still new has these very bytes.
+    if e.reason is :exists { fail e }
+    fail_to_save(pages_path(folder), contents, e)
   }
 }
 
@@ -251,7 +241,7 @@ pub fn Pager.commit(take self) {
 
   // A failure says that the change is saved exactly when the journal is. If it says nothing, the
   // journal was never written, or was looked for and wasn't there.
-  claim (fails LateFailure { is_surely_saved: true, .. }) == (fails and io.save returned _)
+  claim (fails LateFailure { outcome: :saved, .. }) == (fails and io.save returned _)
   claim if fails and not fails LateFailure(_) {
     after io.save(path, bytes, _) failed _ { may_have_saved(path, bytes) returned false }
   }
@@ -265,8 +255,7 @@ pub fn Pager.commit(take self) {
   // This takes the place of any journal that `open` found, whose pages are among the changed ones.
   journal = encode_journal(@settled_count, @settled_commit else header.commit, @changed)
   io.save(journal_path(@folder), journal) catch e {
-    if may_have_saved(journal_path(@folder), journal) { fail unsure(e) }
-    fail e
+    fail_to_save(journal_path(@folder), journal, e)
   }
 
   after_saving(() => @write_in_place(journal))

@@ -6,6 +6,7 @@ import shlex
 import ./audit
 import ./collector { Collector, Doomed }
 import ./graph { Graph, Id, Kind, Object, root }
+import ./late_failure { after_saving }
 import ./naming { Names }
 import ./page { Damaged }
 import ./pager { Pager }
@@ -260,7 +261,7 @@ pub fn collect(folder: Path, units: Int) -> (Size, Int) {
   var freed = 0, has_saved = is_new
   loop {
     stepped = if has_saved {
-      pager.after_saving(() => step_collection(folder, number, units))
+      after_saving(() => step_collection(folder, number, units))
     } else {
       step_collection(folder, number, units)
     }
