@@ -258,20 +258,23 @@ pub fn collect(folder: Path, units: Int) -> (Size, Int) {
     (store.collector.collections, was_idle)
   })
 
-  var freed = 0, has_saved = is_new
-  loop {
-    stepped = if has_saved {
-      after_saving(() => step_collection(folder, number, units))
-    } else {
-      step_collection(folder, number, units)
-    }
-
-    freed += stepped else return (number, freed)
-    has_saved = true
+  // This command's first change is the start, or else a step. Any failure after that one is late.
+  first = if is_new {
+    0
+  } else {
+    step_collection(folder, number, units) else return (number, 0)
   }
+
+  (number, first + after_saving(() => finish_collection(folder, number, units)))
 }
 
-// Returns none if that collection has ended.
+fn finish_collection(folder: Path, number: Size, units: Int) -> Int {
+  var freed = 0
+  while step_collection(folder, number, units) is some(count) { freed += count }
+  freed
+}
+
+// Returns how many objects the step freed, or none if that collection has ended.
 fn step_collection(folder: Path, number: Size, units: Int) -> Int? {
   change(folder, (edit store) => {
     is_ours = store.collector.is_running() and store.collector.collections == number
