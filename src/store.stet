@@ -214,8 +214,8 @@ fn Store.surviving_id(edit self, name: Str) -> Id {
   id
 }
 
-pub fn Store.contents(edit self, name: Str, version: Str?) -> List<u8> {
-  if version is some(saved) { return @recorded_contents(name, saved) }
+pub fn Store.contents(edit self, name: Str, in_version: Str?) -> List<u8> {
+  if in_version is some(version_name) { return @recorded_contents(name, version_name) }
   id = @surviving_id(name)
   @tables.contents(id, @tables.edition(id))
 }
@@ -283,15 +283,15 @@ fn step_collection(folder: Path, number: Size, units: Int) -> Int? {
 }
 
 // Lists of objects are in the order that they were added.
-pub fn Store.objects(edit self, version: Str?) -> List<Object> {
-  if version is some(saved) { return @recorded_objects(saved) }
+pub fn Store.objects(edit self, in_version: Str?) -> List<Object> {
+  if in_version is some(version_name) { return @recorded_objects(version_name) }
   @tables.ids().map(id => @tables.object(id))
 }
 
 pub data Details { object: Object, targets: List<Text>, sources: List<Text> }
 
-pub fn Store.details(edit self, name: Str, version: Str?) -> Details {
-  if version is some(saved) { return @recorded_details(name, saved) }
+pub fn Store.details(edit self, name: Str, in_version: Str?) -> Details {
+  if in_version is some(version_name) { return @recorded_details(name, version_name) }
   id = @id(name)
   Details {
     object: @tables.object(id),

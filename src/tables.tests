@@ -335,7 +335,7 @@ test "versions keep their names in no more room than the renames replaced, and g
 
     expect tables.room_for_former_names() <= replaced * 11 / 10
     for version in tables.versions() {
-      former = tables.names_in(version, tables.recorded(version))
+      former = tables.names_in(version, tables.snapshot(version))
       for id, name in saved_names[version.name] {
         expect (former.get(id) else tables.object(id).name) == name
       }

@@ -23,7 +23,7 @@ fn Tables.set_versions(edit self, take versions: List<Version>) {
   @write_pieces(:versions, catalog_row, bytes.encode(Catalog { versions }))
 }
 
-pub fn Tables.recorded(edit self, version: Version) -> Snapshot {
+pub fn Tables.snapshot(edit self, version: Version) -> Snapshot {
   bytes.try_decode<Snapshot>(@read_pieces(:versions, version.number))
     else fail Damaged { what: "a version can't be read" }
 }
@@ -42,26 +42,32 @@ pub fn Tables.today(edit self) -> Snapshot {
   today
 }
 
-pub fn Tables.add_version(edit self, name: Str, saved: Snapshot) {
+pub fn Tables.add_version(edit self, name: Str, snapshot: Snapshot) {
   earlier = @versions()
-  @convert_names(saved)
+  @convert_names(snapshot)
   number = @take_version_number()
   if @root_of(:versions) is none { @move_to(:versions) }
-  version = Version { number, name, screens: saved.screens().size, objects: saved.records.size }
+  version = Version {
+    number,
+    name,
+    screens: snapshot.screens().size,
+    objects: snapshot.records.size,
+  }
+
   @set_versions(earlier + [version])
-  @write_pieces(:versions, number, bytes.encode(saved))
-  for id, record in saved.records { @hold(id, record.edition) }
+  @write_pieces(:versions, number, bytes.encode(snapshot))
+  for id, record in snapshot.records { @hold(id, record.edition) }
 }
 
 // Returns the objects that it held.
 pub fn Tables.remove_version(edit self, version: Version) -> List<Id> {
-  saved = @recorded(version)
-  @convert_names(saved)
+  snapshot = @snapshot(version)
+  @convert_names(snapshot)
   @set_versions(@versions().filter(other => other != version))
   @clear_row(:versions, version.number)
-  for id, record in saved.records { @let_go(id, record.edition) }
-  @forget_names(version, saved)
-  saved.records.keys()
+  for id, record in snapshot.records { @let_go(id, record.edition) }
+  @forget_names(version, snapshot)
+  snapshot.records.keys()
 }
 
 fn Tables.check_versions(edit self, stored: Set<Id>) {
@@ -74,12 +80,12 @@ fn Tables.check_versions(edit self, stored: Set<Id>) {
 
   var counts = Map<Key, Int>()
   for version in versions {
-    saved = @recorded(version)
-    if not is_whole(version, saved, stored) {
+    snapshot = @snapshot(version)
+    if not is_whole(version, snapshot, stored) {
       fail Damaged { what: "a version has lost an object" }
     }
 
-    for id, record in saved.records { counts.increment((id, record.edition)) }
+    for id, record in snapshot.records { counts.increment((id, record.edition)) }
   }
 
   if Map.of(@keys(:holds), key => (key, Int(@holds(key.0, key.1)))) != counts { fail wrong_holds() }
@@ -87,9 +93,9 @@ fn Tables.check_versions(edit self, stored: Set<Id>) {
 
 fn wrong_catalog() -> Damaged { Damaged { what: "the list of versions is wrong" } }
 
-fn is_whole(version: Version, saved: Snapshot, stored: Set<Id>) -> Bool {
-  (version.screens, version.objects) == (saved.screens().size, saved.records.size)
-    and saved.records.all(
-      (id, record) => stored.has(id) and record.targets.all(target => saved.records.has(target))
+fn is_whole(version: Version, snapshot: Snapshot, stored: Set<Id>) -> Bool {
+  (version.screens, version.objects) == (snapshot.screens().size, snapshot.records.size)
+    and snapshot.records.all(
+      (id, record) => stored.has(id) and record.targets.all(target => snapshot.records.has(target))
     )
 }

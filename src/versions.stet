@@ -9,28 +9,29 @@ fn Store.version(edit self, name: Str) -> Version {
   @versions().first_where(version => version.name == name) else fail Refusal.no_version(name)
 }
 
-// A version's snapshot, with its names for the objects that have been renamed since.
-data Named { snapshot: Snapshot, former_names: Names }
+// All that a version recorded. `former_names` has its names for the objects that have been renamed
+// since, and it has today's for the others.
+data Recording { snapshot: Snapshot, former_names: Names }
 
-fn Store.named(edit self, name: Str) -> Named {
-  version = @version(name)
-  snapshot = @tables.recorded(version)
+fn Store.recording(edit self, version_name: Str) -> Recording {
+  version = @version(version_name)
+  snapshot = @tables.snapshot(version)
   former_names = @tables.names_in(version, snapshot)
-  Named { snapshot, former_names }
+  Recording { snapshot, former_names }
 }
 
-fn Store.name_in(edit self, saved: Named, id: Id) -> Text {
-  saved.former_names.get(id) else @name(id)
+fn Store.name_in(edit self, recording: Recording, id: Id) -> Text {
+  recording.former_names.get(id) else @name(id)
 }
 
 // Returns the id of the object that was saved with this name.
-fn Store.id_in(edit self, saved: Named, name: Str) -> Id? {
-  for id, former in saved.former_names {
+fn Store.id_in(edit self, recording: Recording, name: Str) -> Id? {
+  for id, former in recording.former_names {
     if former == name { return id }
   }
 
   id = try @tables.find(name)
-  if saved.snapshot.records.has(id) and not saved.former_names.has(id) { id } else { none }
+  if recording.snapshot.records.has(id) and not recording.former_names.has(id) { id } else { none }
 }
 
 pub fn Store.save(edit self, name: Str) {
@@ -48,24 +49,24 @@ pub fn Store.save(edit self, name: Str) {
 // Both kinds of restore return the objects that got a new name because they had to give way.
 pub data Displaced { name: Text, new_name: Text }
 
-pub fn Store.restore(edit self, version: Str) -> List<Displaced> {
-  named = @named(version)
-  saved = named.snapshot
-  for id, record in saved.records {
+pub fn Store.restore(edit self, version_name: Str) -> List<Displaced> {
+  recording = @recording(version_name)
+  snapshot = recording.snapshot
+  for id, record in snapshot.records {
     @restore_object(id, record)
     if @tables.object(id).kind != record.kind { @set_kind(id, record.kind) }
   }
 
   for id in @tables.targets(root) {
-    if not saved.records.has(id) and @tables.object(id).kind is :screen {
+    if not snapshot.records.has(id) and @tables.object(id).kind is :screen {
       @set_kind(id, :component)
     }
   }
 
-  @restore_names(named.former_names, Set())
+  @restore_names(recording.former_names, Set())
 }
 
-pub fn Store.restore_screen(edit self, version: Str, name: Str) -> List<Displaced> {
+pub fn Store.restore_screen(edit self, version_name: Str, name: Str) -> List<Displaced> {
   // The screen that it picks is the one that any other command would take the name for, if any.
   claim before Snapshot.part_to_restore(_, chosen, _) {
     any Tables.find(_, sought) returned found {
@@ -96,34 +97,43 @@ pub fn Store.restore_screen(edit self, version: Str, name: Str) -> List<Displace
 
   claim Tables.set_contents never called
 
-  named = @named(version)
-  saved = named.snapshot
+  recording = @recording(version_name)
+  snapshot = recording.snapshot
   current = @tables.find(name)
-  screen = @id_in(named, name) else current else fail Refusal.not_in_version(name, version)
-  if not saved.records.has(screen) { fail Refusal.not_in_version(name, version) }
-  if current is some(id) and id != screen { fail Refusal.ambiguous(name, version, @name(screen)) }
-  if saved.records[screen].kind is not :screen { fail Refusal.not_a_saved_screen(name, version) }
-  part = saved.part_to_restore(screen, @tables.today())
-  for id in part.restored { @restore_object(id, saved.records[id]) }
+  screen = @id_in(recording, name) else current else fail Refusal.not_in_version(name, version_name)
+  if not snapshot.records.has(screen) { fail Refusal.not_in_version(name, version_name) }
+  if current is some(id) and id != screen {
+    fail Refusal.ambiguous(name, version_name, @name(screen))
+  }
+
+  if snapshot.records[screen].kind is not :screen {
+    fail Refusal.not_a_saved_screen(name, version_name)
+  }
+
+  part = snapshot.part_to_restore(screen, @tables.today())
+  for id in part.restored { @restore_object(id, snapshot.records[id]) }
   @set_kind(screen, :screen)
-  @restore_names(named.former_names.filter((id, _) => part.restored.has(id)), part.shared_objects)
+  @restore_names(
+    recording.former_names.filter((id, _) => part.restored.has(id)),
+    part.shared_objects,
+  )
 }
 
 // Names mean nothing to the collector, so even garbage can give way.
-fn Store.restore_names(edit self, saved: Names, shared_objects: Set<Id>) -> List<Displaced> {
+fn Store.restore_names(edit self, former_names: Names, shared_objects: Set<Id>) -> List<Displaced> {
   claim before Tables.set_name(_, id, given) {
     last naming.after_restore returned names and names.get(id) == given
   }
 
-  if saved.is_empty() { return [] }
+  if former_names.is_empty() { return [] }
   today = Map.of(@tables.ids(), id => (id, @name(id)))
-  names = naming.after_restore(today, saved, shared_objects)
+  names = naming.after_restore(today, former_names, shared_objects)
   var displaced = List<Displaced>()
   for id, name in today {
     new_name = names[id]
     if new_name == name { continue }
     @tables.set_name(id, new_name)
-    if saved.get(id) != new_name { displaced.push(Displaced { name, new_name }) }
+    if former_names.get(id) != new_name { displaced.push(Displaced { name, new_name }) }
   }
 
   displaced
@@ -143,34 +153,34 @@ pub fn Store.drop(edit self, name: Str) {
   }
 }
 
-fn Store.recorded_objects(edit self, version: Str) -> List<Object> {
-  saved = @named(version)
-  saved.snapshot.records.map((id, record) => Object {
+fn Store.recorded_objects(edit self, version_name: Str) -> List<Object> {
+  recording = @recording(version_name)
+  recording.snapshot.records.map((id, record) => Object {
     kind: record.kind,
-    name: @name_in(saved, id),
+    name: @name_in(recording, id),
   })
 }
 
-fn Store.recorded_details(edit self, name: Str, version: Str) -> Details {
-  saved = @named(version)
-  id = @id_in(saved, name) else fail Refusal.not_in_version(name, version)
-  record = saved.snapshot.records[id]
+fn Store.recorded_details(edit self, name: Str, version_name: Str) -> Details {
+  recording = @recording(version_name)
+  id = @id_in(recording, name) else fail Refusal.not_in_version(name, version_name)
+  record = recording.snapshot.records[id]
   Details {
     object: Object { kind: record.kind, name },
-    targets: record.targets.map(target => @name_in(saved, target)),
-    sources: saved.snapshot.sources(id).map(source => @name_in(saved, source)),
+    targets: record.targets.map(target => @name_in(recording, target)),
+    sources: recording.snapshot.sources(id).map(source => @name_in(recording, source)),
   }
 }
 
-fn Store.recorded_contents(edit self, name: Str, version: Str) -> List<u8> {
-  saved = @named(version)
-  id = @id_in(saved, name) else fail Refusal.not_in_version(name, version)
-  @tables.contents(id, saved.snapshot.records[id].edition)
+fn Store.recorded_contents(edit self, name: Str, version_name: Str) -> List<u8> {
+  recording = @recording(version_name)
+  id = @id_in(recording, name) else fail Refusal.not_in_version(name, version_name)
+  @tables.contents(id, recording.snapshot.records[id].edition)
 }
 
 fn Store.oldest_holder(edit self, id: Id) -> Version {
   for version in @versions() {
-    if @tables.recorded(version).records.has(id) { return version }
+    if @tables.snapshot(version).records.has(id) { return version }
   }
 
   fail Damaged { what: "object {id} is held by no version" }
