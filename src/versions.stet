@@ -98,27 +98,31 @@ pub fn Store.restore_screen(edit self, version_name: Str, name: Str) -> List<Dis
   claim Tables.set_contents never called
 
   recording = @recording(version_name)
-  snapshot = recording.snapshot
-  current = @tables.find(name)
-  screen = @id_in(recording, name) else current else fail Refusal.not_in_version(name, version_name)
-  if not snapshot.records.has(screen) { fail Refusal.not_in_version(name, version_name) }
-  if current is some(id) and id != screen {
-    fail Refusal.ambiguous(name, version_name, @name(screen))
-  }
-
-  if snapshot.records[screen].kind is not :screen {
-    fail Refusal.not_a_saved_screen(name, version_name)
-  }
-
-  part = snapshot.part_to_restore(screen, @tables.today())
-  for id in part.restored { @restore_object(id, snapshot.records[id]) }
+  screen = @screen_meant(recording, version_name, name)
+  part = recording.snapshot.part_to_restore(screen, @tables.today())
+  for id in part.restored { @restore_object(id, recording.snapshot.records[id]) }
   @set_kind(screen, :screen)
-  @restore_names(
-    recording.former_names.filter((id, _) => part.restored.has(id)),
-    part.shared_objects,
-  )
+  former_names = recording.former_names.filter((id, _) => part.restored.has(id))
+  @restore_names(former_names, part.shared_objects)
 }
 
+// Returns the version's screen that has this name, either there or today.
+fn Store.screen_meant(edit self, recording: Recording, version_name: Str, name: Str) -> Id {
+  current = @tables.find(name)
+  id = @id_in(recording, name) else current else fail Refusal.not_in_version(name, version_name)
+  record = recording.snapshot.records.get(id) else fail Refusal.not_in_version(name, version_name)
+  if current is some(other) and other != id {
+    fail Refusal.ambiguous(name, version_name, @name(id))
+  }
+
+  if record.kind is not :screen { fail Refusal.not_a_saved_screen(name, version_name) }
+  id
+}
+
+// `former_names` has only those of the restored objects that were renamed. That's enough, since
+// each of the others has its saved name already, and keeps it. Only an object whose name is wanted
+// gives way, and no two objects have the same name in a version.
+//
 // Names mean nothing to the collector, so even garbage can give way.
 fn Store.restore_names(edit self, former_names: Names, shared_objects: Set<Id>) -> List<Displaced> {
   claim before Tables.set_name(_, id, given) {
