@@ -7,4 +7,6 @@ script=$(cd "$(dirname "$0")/../test" && pwd)/large.sh
 folder=$(mktemp -d)
 trap 'rm -rf "$folder"' EXIT
 cd "$folder"
-sh "$script" 1000000
+
+# A command has ten minutes here, since just importing that many takes most of one.
+TIME_LIMIT=600 sh "$script" 1000000

@@ -1,14 +1,11 @@
 #!/bin/sh
-# Collects a large design with the built program, $PROGRAM, while it's edited and killed for real.
-# The argument is the number of objects. It runs in an empty folder.
-set -eu
+# Collects a large design while it's edited and killed for real. The argument is the number of
+# objects.
+. "$(dirname "$0")/helpers.sh"
 
 count=${1:-60000}
 live=$((count * 2 / 3))
 garbage=$((count - live))
-
-gc() { "$PROGRAM" db "$@"; }
-fail() { echo "$1"; exit 1; }
 
 # The live objects are one long chain from the screen "far", and all use one style. The garbage is
 # one large circle. Every object also has a random link: backward if it's live, or else anywhere.
@@ -43,7 +40,7 @@ kill -9 "$collector"
 wait "$collector" 2> /dev/null || true
 trap - EXIT
 
-if gc link near "o$live" 2> refusal; then fail "garbage was linked during a collection"; fi
+if try_gc link near "o$live" 2> refusal; then fail "garbage was linked during a collection"; fi
 grep -q 'is being freed' refusal
 
 # The collector is killed every so often, until it has finished. A slow machine gets longer turns.

@@ -1,19 +1,8 @@
 #!/bin/sh
-# Renames a style that many layers use, and then every layer, with the built program, $PROGRAM. The
-# argument is the number of layers. It runs in an empty folder.
-set -eu
+# Renames a style that many layers use, and then every layer. The argument is the number of layers.
+. "$(dirname "$0")/helpers.sh"
 
 count=${1:-100000}
-
-fail() { echo "$1" >&2; exit 1; }
-gc() { timeout 60 "$PROGRAM" db "$@" || fail "$* failed, or took over a minute"; }
-
-# Prints how many milliseconds its command takes for the numbers 1 to 50.
-time_fifty() {
-  began=$(date +%s%N)
-  for i in $(seq 50); do "$1" "$i"; done
-  echo $((($(date +%s%N) - began) / 1000000))
-}
 
 link_style() { gc link "spare$1" other; }
 rename_style() { gc rename "s$(($1 - 1))" "s$1"; }
@@ -30,8 +19,8 @@ for number in 1 2 3 4 5; do gc save "v$number"; done
 # Marking has yet to get to either style. The limit leaves room for a busy machine, but not for
 # reading the layers or the versions in each rename.
 gc start > /dev/null
-linking=$(time_fifty link_style)
-renaming=$(time_fifty rename_style)
+linking=$(time_rounds 50 link_style)
+renaming=$(time_rounds 50 rename_style)
 [ "$renaming" -le $((3 * linking + 1000)) ] || fail "renames took $renaming ms, and links $linking"
 [ "$(gc show s50 | wc -l)" = $((count + 1)) ] || fail "the style has lost links"
 

@@ -1,13 +1,13 @@
 #!/bin/sh
-# Runs README.md's example with the built program, $PROGRAM. It runs in an empty folder.
-set -eu
+# Runs README.md's example, and then puts and gets large contents.
+. "$(dirname "$0")/helpers.sh"
 
 # Runs a command on the store, and compares what it prints.
 expect_output() {
   expected=$1
   shift
-  actual=$("$PROGRAM" db "$@")
-  [ "$actual" = "$expected" ] || { echo "$*: expected '$expected', but got '$actual'"; exit 1; }
+  actual=$(gc "$@")
+  [ "$actual" = "$expected" ] || fail "$*: expected '$expected', but got '$actual'"
 }
 
 expect_output '' init
@@ -43,11 +43,11 @@ expect_output 'style blue
 for size in 3000000 30000000; do
   head -c "$size" /dev/urandom > picture
   expect_output '' put card < picture
-  "$PROGRAM" db get card | cmp - picture
+  gc get card | cmp - picture
 done
 expect_output '' add style old-photo
 expect_output '' put old-photo < picture
 expect_output ok check
 expect_output 'freed 1; collection 2 is finished' collect --work 1000000
-"$PROGRAM" db get card | cmp - picture
+gc get card | cmp - picture
 expect_output ok check

@@ -1,9 +1,6 @@
 #!/bin/sh
-# Has changes fail once they're saved, with the built program, $PROGRAM. It runs in an empty folder.
-set -eu
-
-gc() { "$PROGRAM" db "$@"; }
-fail() { echo "$1" >&2; exit 1; }
+# Has changes fail once they're saved.
+. "$(dirname "$0")/helpers.sh"
 
 expect_saved() {
   expected=$1
@@ -23,7 +20,7 @@ gc save v1
 # The journal fits under this limit, but the file can't grow.
 put_with_limit() (
   ulimit -f $(($(wc -c < db/pages) / 512))
-  gc put home < picture
+  try_gc put home < picture
 )
 head -c 50000 /dev/urandom > picture
 expect_saved 3 put_with_limit
@@ -32,8 +29,8 @@ gc get home | cmp - picture
 # These print once their change is saved. Nobody reads the pipe on descriptor 4.
 mkfifo pipe
 exec 3<> pipe 4> pipe 3<&-
-to_full_disk() { gc "$@" > /dev/full; }
-to_closed_pipe() { gc "$@" >&4; }
+to_full_disk() { try_gc "$@" > /dev/full; }
+to_closed_pipe() { try_gc "$@" >&4; }
 
 for output in "3 to_full_disk" "141 to_closed_pipe"; do
   printf 'rename photo old\nadd style photo\n' | gc apply

@@ -1,14 +1,8 @@
 #!/bin/sh
-# Keeps twenty versions of a large design with the built program, $PROGRAM. The argument is the
-# number of objects. It runs in an empty folder.
-set -eu
+# Keeps twenty versions of a large design. The argument is the number of objects.
+. "$(dirname "$0")/helpers.sh"
 
 count=${1:-200000}
-
-fail() { echo "$1" >&2; exit 1; }
-
-# The limits leave room for a slow machine, but not for work that grows faster than the design.
-gc() { timeout 60 "$PROGRAM" db "$@" || fail "$* failed, or took over a minute"; }
 
 # The objects are one long chain from the screen "far", and each has a random link backward. An old
 # theme, which much other garbage uses, links to them too, so a search backward could wander.
