@@ -31,7 +31,6 @@ An object is *in use* if a screen, or an object that a version holds, reaches it
   once its object has been renamed or freed, even if a version has it. Versions' names follow the
   same rules, but are a separate set, and `drop` frees one.
 - Names are printed as a shell would need them quoted, and `apply` reads them the same way.
-- `why` always prints today's names.
 - Renaming an object to its own name does nothing, but is still refused if it's being freed.
 - When `restore VERSION SCREEN` refuses a name for meaning two objects, it does so whatever their
   kinds, and gives today's name of the version's. So after two screens swap names, one has to be
@@ -66,8 +65,6 @@ An object is *in use* if a screen, or an object that a version holds, reaches it
 ### Files and failures
 - Only `init` makes a store, and never over an existing one. Every command needs permission to write
   to it, and waits for its turn for as long as that takes.
-- The journal gets the system's default permissions, and not those of `pages`. To keep a store
-  private, restrict its folder.
 - A change stands once its journal is saved. If `pages` then can't grow, the store can be read, but
   every change and step fails until there's room. Each of those still stands if its journal fits.
 - Every command that changes a store mentions saving as an edit does, even `init`, and even if all

@@ -1,11 +1,13 @@
 # designgc
 
-A paged object store for one enormous design file. Its screens, components and styles link to one
-another, often in circles. A mark-and-sweep collector frees what's no longer in use, in small
-durable steps, so you can keep editing while it runs and kill it at any time. Save the design as a
-named version, and you can get it back later, whole or one screen at a time.
+designgc is a store for one enormous design file, whose screens, components and styles link to one
+another, often in circles. It finds the objects that are no longer in use, and frees them. It does
+that in small durable steps, so you can keep editing while it runs, and kill it at any time. You can
+also save the design as a named version, and get it back later, whole or one screen at a time.
 
-Build it with `stet build -o designgc`, and put it on your PATH.
+## An example
+Build it with `stet build -o designgc`, and put it on your PATH. Then make a store in the folder
+`db`, with two screens, a card and its style, and two old components that only link to each other.
 
     $ designgc db init
     $ designgc db apply <<END
@@ -17,6 +19,9 @@ Build it with `stet build -o designgc`, and put it on your PATH.
     add component old-item old-menu
     link old-item old-menu
     END
+
+Collect the garbage, and move the card while that runs. Only the two old components are freed.
+
     $ designgc db start
     collection 1 is marking
     $ designgc db step --work 4
@@ -26,15 +31,19 @@ Build it with `stet build -o designgc`, and put it on your PATH.
     freed 2; collection 1 is finished
     $ designgc db why blue
     blue is kept: screen home -> card -> blue
+
+Save a version, and use it to undo a slip.
+
     $ designgc db save v1
     $ designgc db unlink card blue
     $ designgc db why blue
     blue is kept: version v1 holds blue
     $ designgc db restore v1 home
-    $ designgc db rename blue navy
+    $ designgc db why blue
+    blue is kept: screen home -> card -> blue
 
 ## Commands
-Each is run as `designgc STORE COMMAND`, where STORE is a folder.
+Each is run as `designgc STORE COMMAND`, where STORE is a folder. NOTES.md has the finer rules.
 
 | Command | What it does |
 |-|-|
@@ -44,7 +53,7 @@ Each is run as `designgc STORE COMMAND`, where STORE is a folder.
 | `move NAME FROM TO` | Replaces FROM's link to NAME with one from TO |
 | `retire SCREEN` | Turns a screen into an ordinary component |
 | `rename OLD NEW` | Gives an object a name that no other has. It keeps its kind, contents and links |
-| `apply` | Makes the edits on standard input, one on each line, or none of them. A line that begins with `#` is a comment |
+| `apply` | Makes all the edits on standard input, or none. Each line is one of the six edits above, or a comment that begins with `#` |
 | `put NAME`, `get NAME` | Replaces an object's contents with standard input, or prints them |
 | `start` | Starts a collection |
 | `step [--work N]` | Does up to N units of its work, 1,000 by default. A unit deals with one link, one object or 1,000 bytes of contents |
@@ -59,11 +68,13 @@ Each is run as `designgc STORE COMMAND`, where STORE is a folder.
 | `drop VERSION` | Forgets a version |
 | `check` | Reads the whole store and its versions, and reports any damage, including marks or a work list that would mislead the collector |
 
+### What a collection frees
 An object is *in use* if a screen or a held object reaches it by today's links. A collection frees
 exactly the objects that weren't in use when it started. While it runs, an edit of one of those is
 refused. Link a new object as you add it, or in the same `apply`, since the next collection to start
 would otherwise free it.
 
+### What a restore brings back
 When you restore one screen, today's other screens are *shared*, and so is whatever they reach
 without passing through that screen. The recorded links are followed from it as far as any shared
 object, and each other object on the way gets its recorded contents and outgoing links. The screen
@@ -78,10 +89,39 @@ changes its name, `restore` prints `renamed OLD to NEW`, in `list` order.
 SCREEN is the screen's saved name or today's. It's refused if it names one object in the version and
 another today.
 
-The exit code is 1 if a command is refused, which changes nothing, and 2 for a wrong command line.
-It's 3 if a file can't be used or is damaged. The message then ends with "the change was saved" if
-it stands, or with "the change may have been saved" if that can't be known. Otherwise nothing was
-changed. A change is never saved in part, though `collect` keeps the steps that it has done.
+### Exit codes
+| Code | What it means |
+|-|-|
+| 0 | The command succeeded. |
+| 1 | The command was refused, and changed nothing. |
+| 2 | The command line is wrong. |
+| 3 | A file or a stream can't be used, or the store is damaged. |
+| 101 | The program hit a bug of its own, or couldn't print its help. |
+| 102 | The program ran out of memory. |
+| 141 | The output went to a pipe that was closed. |
+
+After 3 or 141, the message ends with "the change was saved" if the change stands, or with "the
+change may have been saved" if that can't be known. Otherwise nothing was changed. A change is never
+saved in part, though `collect` keeps the steps that it has done, and "saved" is about those.
+
+## Limits
+- Damaged contents can't be replaced, even by `put` or `restore`. If they belong to garbage, the
+  collection can't finish, and no other can start. So keep backups.
+- To back a store up, copy its whole folder to a new place, between commands. A copy by hard links,
+  as from `cp -al`, is no backup, since it changes with the original.
+- Don't let a sync tool merge two copies of a store. A journal from another copy or store that's at the
+  same commit number isn't noticed, and can undo an edit.
+- A journal gets the system's default permissions, and not those of `pages`. To keep a store
+  private, restrict its folder.
+- An earlier build calls a sound store "damaged" if its format is too new. Use this build on it,
+  and don't put a backup over it.
+- The earliest builds kept no full ledger (see below). In their stores, a page that was stale
+  already is only noticed if it disagrees with the rest.
+- `why` prints today's names and `--in` takes the saved ones, so after a rename they can mean
+  different objects by one name. No command pairs them up.
+- In `apply`, `--` is a name, and a bare carriage return doesn't end a line.
+- Suspending `collect` with Ctrl-Z can hold up every other command.
+- A store's path can't end in `/.`.
 
 ## How it works
 - The file `pages` has 4 KB pages with checksums. They hold B+ trees of the objects, their links in
@@ -90,7 +130,7 @@ changed. A change is never saved in part, though `collect` keeps the steps that 
   has the ledger's. So a page that's left over from another commit is reported as damage. A store
   that's put back whole is just an earlier store.
 - Each edit or step is saved as the file `journal` before any page is overwritten. A journal that's
-  left by a crash is part of the store, so copy the whole folder, between commands, to a new place.
+  left by a crash is part of the store.
 - Commits are numbered, and a journal that's older or newer than `pages` is reported as damage. A
   copy made over another can leave one. Move it out of the folder, and run `check`.
 - During marking, an edit first marks both ends of its link. It searches backward from an unmarked
@@ -107,6 +147,7 @@ changed. A change is never saved in part, though `collect` keeps the steps that 
   look only at the names of their own version's objects. During marking, a rename marks its object
   as a link would.
 
+## Speed
 On a million objects with 2.7 million random links, a 99 MB file, an edit or a `why` took a few
 milliseconds, and a whole collection took 73 s in 11 MB of memory. Importing them with one `apply`
 took 41 s and 350 MB, since a transaction is held in memory.
@@ -119,113 +160,60 @@ With twenty versions, renaming a style that 200,000 layers use took 4 ms, as a l
 With 365 versions of 20,000 layers, renaming every layer in one `apply` took 0.4 s and 0.6 MB of the
 file. A `drop` then took 0.07 s, up from 0.04 s, and `--in` took 0.04 s.
 
-## What's proved, and what's tested
-**The collector.** These are proved of its own code, for any mix of link edits, new objects and
-steps, when it runs on plain sets in memory. They're about calls that don't panic.
-- An object in use is never freed, and the collector takes none of its contents or outgoing links.
-  When a collection ends, everything that wasn't in use at its start is gone. The freed counts rise
-  by exactly the number of objects that it removes (src/guarantees.stet).
-- Nothing else is freed: an object that was in use at the start, or is newer, lasts through that
-  collection (src/only_garbage.stet).
-- A collection ends if it's given enough steps, whatever is edited meanwhile. The proved bound is
-  loose, about the square of the number of objects ever added (src/progress.stet).
-- The collector refuses an edit of a link only if it's going to free one of the two objects. The
-  marking that the edit does first changes no link or contents, nor which objects are freed. This is
-  proved of a short copy of the edit, and the real one is proved to make the same calls
-  (src/fair_edits.stet).
-- The chain that `why` finds really leads to the object from a screen, or failing that from a held
-  object. If it finds none, there's none (src/reasons.stet).
+## What's proved, and what's only tested
+Each rule has one row, which says how much of it is proved and what's left to the tests.
 
-These proofs assume that the marks, the counts and the work list are in order. That's proved of a
-new store, and after each of the collector's operations. `check` tests it in a real store, by an
-audit that's proved to pass exactly the stores that are in order. Three things that they rely on are
-only tested:
-- The commands keep a correct list of the screens and held objects. That list is all that tells the
-  collector what a version needs.
-- The collector's state is saved with each change.
-- `check` gives the audit a true copy of the store.
+### The collector
+These proofs are of the collector's own code, for any mix of link edits, new objects and steps. They
+run it on plain sets in memory, and are about calls that don't panic. They all rely on the last row.
 
-**The commands.** The next three lists are proved of the program as it's built. Apart from the
-searches and the choice of names, they say which reads and writes a command may ask for, and in what
-order. That those find the right object and store the right bytes is only tested.
+| Rule | Proved | Only tested |
+|-|-|-|
+| What's in use is safe. | It's never freed, and the collector takes none of its contents or outgoing links (src/guarantees.stet). | |
+| Just the garbage is freed. | What wasn't in use at a collection's start is gone at its end (src/guarantees.stet), and every other object lasts through it (src/only_garbage.stet). | |
+| The counts are right. | They rise by exactly the number of objects removed (src/guarantees.stet). | |
+| A collection ends. | Given enough steps, it ends whatever is edited meanwhile. The bound is loose, about the square of the number of objects ever added (src/progress.stet). | Once edits stop, it takes at most about two units for each object and link, and one for each 1,000 bytes freed. |
+| You can keep editing. | An edit of a link is refused only if one of its ends is going to be freed. Its marking changes no link or contents, nor what's freed. This is proved of a short copy of the edit, and the real one is proved to make the same calls (src/fair_edits.stet). | A batch's searches cover the design only a few times. |
+| `why` tells the truth. | Its chain leads to the object from a screen, or failing that from a held object. If it finds none, there's none (src/reasons.stet). | The search ends, the chain is a shortest one, and the version is the oldest. |
+| The collector's records are in order. | The marks, counts and work list are in order in a new store, and after each of the collector's operations. The audit in `check` passes exactly the stores where they are. | The paged tables answer as the sets do, the collector's state is saved with each change, and `check` audits a true copy of the store. The commands keep a correct list of the screens and held objects, which is all that tells the collector what a version needs. |
 
-*Versions*
-- Restoring one screen picks the objects to bring back, and never picks or renames a shared one. It
-  changes no other object's contents or outgoing links, and no kind but that screen's
-  (src/snapshot.stet). If a lookup of the name that you gave finds an object today, it starts from
-  no other. That it finds the screen by its saved name, reads today's links correctly and brings
-  back all that it should is only tested.
-- The search that `save` and that restore use finds all that the links lead to, and nothing else.
-  That `save` then records it all is only tested.
-- `put`, `restore` and `drop` overwrite or free contents only after reading that no version holds
-  them. Keeping count of what versions hold is only tested.
-- Only `save` adds a version, and only `drop` removes one. Neither they nor `restore` take a step of
-  a collection, which is what frees objects.
+### The commands
+These proofs are of the program as it's built. Apart from the searches and the choice of names, they
+say which reads and writes a command may ask for, and in what order.
 
-*Names*
-- No two objects have the same name. What's proved is that `add` and `rename` give a name only after
-  a lookup has found it free. That the lookup misses no name is only tested.
-- The names that a restore chooses are unique, if today's and the version's are. Each object that's
-  brought back gets its saved name unless a shared one has it, and any other keeps its name unless
-  that's one of those (src/naming.stet). A restore gives no names but those. That it reads the names
-  correctly, gives them all, forms NAME-N rightly and prints the right lines is only tested.
-- A rename keeps the object's kind, and writes no contents, no links and no other object's name or
-  kind. That the new name then finds the object, and the old one doesn't, is only tested.
-- A rename doesn't change which objects a collection frees. What's proved is that its only marking
-  is the kind that an edit of a link does first, as above. A rename can also write the collector's
-  saved state again, and that this leaves it the same is only tested.
-- A version keeps the names that it was saved with. What's proved is that recording an object's
-  former name never replaces or hides one that's kept already. That former names are saved, read,
-  converted and dropped at the right times is only tested.
+| Rule | Proved | Only tested |
+|-|-|-|
+| Commands give the right answers. | | They find the right object, store the right bytes and print what a model of the spec does. |
+| A step is small. | It does no more units than it's asked for, and no fewer unless the collection ends. A unit changes at most one link, mark, object or piece of contents. The units that `apply` does are all marking. | |
+| A version lasts until it's dropped. | Only `save` adds one, and only `drop` removes one. Neither they nor `restore` take a step of a collection. | It reads and restores as it was saved, whatever is done since. |
+| A version has all that the screens reach. | The search that `save` uses finds all that the links lead to, and nothing else. | `save` records it all. |
+| A version keeps its contents. | `put`, `restore` and `drop` overwrite or free contents only after reading that no version holds them. | That count is right, unchanged contents are stored once, and a dropped version's room is used again. |
+| A version keeps its names. | Recording a former name writes it unless one is kept already for the newest version, and never replaces or hides another. | Former names are saved, read, converted and dropped at the right times. Each is stored once, and costs other versions next to nothing. |
+| Restoring one screen spares shared objects. | It never picks or renames a shared object. It changes the contents and outgoing links only of those that it picks, by the same search as `save`, and no kind but the screen's (src/snapshot.stet). If a lookup of your name finds an object today, it starts from no other. | It finds the screen by its saved name, reads today's links correctly and brings back all that it should. |
+| A restore gives saved names back. | It gives no names but those that it chooses, which are unique if today's and the version's are. A restored object gets its saved name unless a shared one has it, and any other keeps its name unless that's one of those (src/naming.stet). | It reads the names correctly, gives them all, forms NAME-N rightly and prints the right lines. |
+| No two objects have the same name. | `add` and `rename` give a name only after a lookup has found it free. | The lookup misses no name. |
+| A rename changes only a name. | It keeps the kind, and writes no contents, no links and no other object's name or kind. It marks only as an edit of a link does, which doesn't change what's freed. | The new name finds the object, and the old one doesn't. If it writes the collector's state again, that stays the same. |
 
-*Steps and commits*
-- A step does no more units than it's asked for, and no fewer unless the collection ends. A unit
-  changes at most one link, mark, object or piece of contents. The units that `apply` does are all
-  marking.
-- A commit saves this store's `journal` durably before it touches `pages`. It then writes each of
-  the journal's records in its place, syncs `pages`, and only then removes the journal. That the
-  journal has the right pages, and that a crash therefore loses nothing, is only tested.
-- A change that succeeds has committed. A refused command never commits, and nor do `get`, `status`,
-  `why`, `list`, `show`, `versions` and `check`. Only `init` and a commit write to a store, and
-  `init` never writes over a file.
-- A commit that fails reports that the change was saved exactly when its journal was. If saving the
-  journal fails, it reports that the change may have been saved, unless it has looked and not found
-  it. Apart from `collect`, a command that fails after its commit reports the change as saved. That
-  the look is right, the message's words, and what `collect` and `init` report are only tested.
-- A command locks `pages` before it looks for a journal. If it finds one, it makes sure that a power
-  cut can't take that journal away before it goes on.
+### Crashes and damage
+These proofs too are of the program as it's built, and are about its reads and writes.
 
-**Checked at run time.** Each page that's read from disk is checked against its own checksum, and
-against the ledger. The header has only its own. An earlier build's store gets a full ledger with its
-first change, once it has passed `check`. A page that was stale already is only noticed if it
-disagrees with the rest. The checksums are CRC-32C, which is for accidents and not attacks.
+| Rule | Proved | Only tested |
+|-|-|-|
+| A change is whole and durable. | A change that succeeds has committed. A commit saves this store's journal durably, writes each of its records in place, syncs `pages`, and only then removes the journal. If a command finds a journal, it makes sure that a power cut can't take that away before it goes on. | The journal has the right pages, and a full cache loses none. Changes last through simulated kills, power cuts and disk failures, and steps through real kills. |
+| Refusals and questions change nothing. | A refused command never commits, and nor do `get`, `status`, `why`, `list`, `show`, `versions` and `check`. Only `init` and a commit write to a store, and `init` never writes over a file. | |
+| A failure says whether the change was saved. | A commit that fails reports "saved" exactly when its journal was. If saving the journal fails, it reports "may have been saved", unless it has looked and not found it. Apart from `collect`, a command that fails after its commit reports "saved". | The look is right, and so are the words and what `collect` and `init` report. Whichever disk call fails, no mention of saving means no change, and "saved" lasts through a power cut. |
+| Commands take turns. | A command locks `pages` before it looks for a journal. | Commands that run at once act as if one ran after the other. |
+| Damage is reported. | | The ledger notices any mix of two commits' pages. A journal from another time is reported, or else loses no change. |
+| Builds don't misread each other's stores. | | This one reads a store from each earlier build, and those refuse the formats that they don't know. |
 
-A journal is checked against the commit number in the file's header. That can't catch a stray one if
-the header is damaged too, if earlier builds wrote both, or if it's from another store or copy that
-happens to be at the same number.
+Damage is also checked for as the program runs. Each page that's read is checked against its own
+checksum and against the ledger, though the header has only its own. The checksums are CRC-32C,
+which is for accidents and not attacks. A journal is checked against the header's commit number,
+which can't catch a stray one if the header is damaged too, or if both are from before commits were
+numbered.
 
-**Only tested.**
-- The paged tables give the same answers as those sets, through commits, splits and merges.
-- The commands find the right objects by name, keep contents and print the right answers. Drawn
-  mixes of them are compared with a model of the spec, on tables whose pages split and are freed.
-- A version reads and restores as it was saved, whatever is done or renamed since, and `why` names
-  the oldest. Unchanged contents are stored once, and a dropped version's room is used again.
-- A former name is stored once, and costs next to nothing to a version that doesn't hold its object.
-  Those that an earlier build kept for each version are all still read.
-- Once edits stop, a collection takes at most about two units for each object and link, and one for
-  each 1,000 bytes that it frees.
-- `why`'s chain is a shortest one, and the search for it ends.
-- Edits, steps, `save`, `restore` and `drop` are whole and durable through simulated kills, power
-  cuts and disk failures, and steps through real kills. Commands that run at once take turns.
-- Whichever call to the disk fails, a command that doesn't mention saving has changed nothing, and a
-  change that's said to be saved lasts through a power cut.
-- The ledger notices any mix of two commits' pages, and a full cache loses no change.
-- A journal beside the pages of another time is reported, or else loses no change.
-- A batch's searches cover the design only a few times in all.
-- Builds without versions refuse a store that has had one, and all earlier builds refuse one in
-  which this one has renamed a held object. Those from before commits were numbered refuse any that
-  this one has written.
-
-test/versions.sh keeps twenty versions of 200,000 objects, and test/rename.sh renames 100,000 layers
-and their style. test/former-names.sh renames as many beside 365 versions. slow/million.sh runs the
-largest test, on a million objects.
+## Working on it
+`stet prove` checks the proofs, and `stet test --scripts` runs the tests. Those in src/end_to_end/
+run the real commands on a simulated machine, and the scripts in test/ run the built program on up
+to 200,000 objects. slow/million.sh uses a million, and has to be run by hand. Read src/formats.stet
+before you change what's stored.
