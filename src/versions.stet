@@ -120,8 +120,8 @@ fn Store.screen_meant(edit self, recording: Recording, version_name: Str, name: 
 }
 
 // `former_names` has only those of the restored objects that were renamed. That's enough, since
-// each of the others has its saved name already, and keeps it. Only an object whose name is wanted
-// gives way, and no two objects have the same name in a version.
+// each of the others has its saved name already. A version's names are unique, so no restored
+// object wants that name, and `after_restore` leaves it alone as it does any other.
 //
 // Names mean nothing to the collector, so even garbage can give way.
 fn Store.restore_names(edit self, former_names: Names, shared_objects: Set<Id>) -> List<Displaced> {
