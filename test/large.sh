@@ -21,7 +21,7 @@ awk -v count="$count" -v live="$live" 'BEGIN {
 }' > edits
 gc init
 gc apply < edits
-gc list | head -n $((live + 3)) > expected
+gc list | sed -n "1,$((live + 3))p" > expected
 [ "$(gc why "o$((live - 1))" | wc -w)" = $((2 * live + 5)) ] || fail "why didn't give the chain"
 
 # Edits get their turn beside a collector that never pauses. Each one moves the only link to the
